@@ -1,6 +1,7 @@
 // Islands of plain cones, whose charts and skylines can be worked out by hand.
 import ./island { Island }
 import ./terrain { Point, Terrain }
+import ./waters { Range, Spot }
 
 // Its sides slope at 45 degrees, so its coast is `height` meters from its top.
 pub data Cone { x: F64 = 0.0, y: F64 = 0.0, height: F64 }
@@ -15,3 +16,5 @@ pub fn island_of(cones: [Cone]) -> Island {
 pub fn twin_peaks() -> Island {
   island_of([Cone { x: 600.0, height: 500.0 }, Cone { x: -600.0, height: 900.0 }])
 }
+
+pub fn spot_at(degrees: Int, range: Range = 3000) -> Spot { Spot { bearing: degrees * 10, range } }

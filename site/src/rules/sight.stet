@@ -1,0 +1,61 @@
+// What an eye at sea level sees, as it faces the middle of the island.
+import ./terrain { Point, Terrain, land_radius }
+import ./waters { Spot, direction }
+
+// The view spans this many radians, or 110 degrees, which takes in all the land from any spot.
+pub const field_of_view = 1.92
+
+// The ground is sampled this many meters apart, which is twice in each cell of the grid.
+pub const stride = 12.5
+
+// A line of sight. Its heading has a length of 1.
+pub data Ray { eye: Point, heading: Point }
+
+// `across` runs from 0 at the left edge of the view to 1 at the right.
+pub fn ray_across(spot: Spot, across: F64) -> Ray {
+  Ray {
+    eye: spot.point(),
+    heading: direction(spot.angle() + (across - 0.5) * field_of_view) * -1.0,
+  }
+}
+
+// How far across the view a point appears.
+pub fn across_of(spot: Spot, point: Point) -> F64 {
+  ahead = spot.point() * -1.0
+  toward = point - spot.point()
+  0.5 + toward.cross(ahead).atan2(toward.dot(ahead)) / field_of_view
+}
+
+pub fn Ray.at(self, distance: F64) -> Point { @eye + @heading * distance }
+
+// Land on a line of sight. Its `rise` is its height over its distance, or how high it looks.
+pub data Ground { distance: F64, height: F64, rise: F64, is_visible: Bool }
+
+// Visits the land along a ray, from near to far. All that the game shows or judges of a view
+// comes through here.
+pub fn Ray.walk(self, terrain: Terrain, visit: fn(Ground)) {
+  // Only the part of the ray that's within the land's radius can meet any.
+  midway = -@eye.dot(@heading)
+  half_chord = max(F64(land_radius).powi(2) - @at(midway).length_squared(), 0.0).sqrt()
+  var distance = midway - half_chord, highest = 0.0
+  while distance < midway + half_chord {
+    height = terrain.height_at(@at(distance))
+    if height > 0.0 {
+      rise = height / distance
+      visit(Ground { distance, height, rise, is_visible: rise > highest })
+      highest = max(highest, rise)
+    }
+
+    distance += stride
+  }
+}
+
+// The land that looks highest along a ray, of all that's nearer than `within`.
+pub fn Ray.crest(self, terrain: Terrain, within: F64 = F64.infinity()) -> Ground? {
+  var crest: Ground? = none
+  @walk(terrain, ground => {
+    if ground.is_visible and ground.distance < within { crest = ground }
+  })
+
+  crest
+}

@@ -1,0 +1,24 @@
+import vectors { vec2 }
+import ./shapes { spot_at, twin_peaks }
+import ./waters { nearest }
+
+// Even from the nearest water, no land is outside the view.
+expect 2.0 * (F64(land_radius) / F64(nearest)).asin() < field_of_view
+
+test "east is on the right from the south, and on the left from the north" {
+  // A point that's 600 m aside at 3,000 m is 0.1974 radians from straight ahead.
+  expect across_of(spot_at(180), vec2(600.0, 0.0)).is_near(0.6028, 0.0001)
+  expect across_of(spot_at(0), vec2(600.0, 0.0)).is_near(0.3972, 0.0001)
+}
+
+test "a point on a ray appears where that ray is" (spot: Spot, part: u8) {
+  across = F64(part) / 255.0
+  expect across_of(spot, ray_across(spot, across).at(1000.0)).is_near(across, 1e-9)
+}
+
+test "a near peak hides the valley behind it, but not a higher top" {
+  // From the east, the 500 m top is 2,400 m off. Its line meets the far slope at 3,410 m.
+  ray_across(spot_at(90), 0.5).walk(twin_peaks().terrain, ground => {
+    expect ground.is_visible == (ground.distance < 2401.0 or 3410.0 < ground.distance < 3601.0)
+  })
+}
