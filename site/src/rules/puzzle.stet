@@ -1,0 +1,46 @@
+// Chooses where an island is sketched from, so that the sketch has only one answer.
+import ./island { Island }
+import ./skyline { likeness, skyline_from }
+import ./terrain { Terrain }
+import ./waters { Spot }
+
+// Two spots are distant if they're at least this many meters apart.
+pub const distant = 1000
+
+// Two skylines look nearly identical if they overlap by at least this percentage.
+pub const nearly_identical = 85
+
+// The game samples every fifth degree, at three distances from the island.
+pub const sampled_spots: List<Spot> =
+  List.filled_by(216, i => { Spot { bearing: i / 3 * 50, range: 2700 + i % 3 * 300 } })
+
+spec fn has_distant_twin(terrain: Terrain, spot: Spot) -> Bool {
+  any other in sampled_spots {
+    spot.meters_to(other) >= distant
+      and likeness(skyline_from(terrain, spot), skyline_from(terrain, other)) >= nearly_identical
+  }
+}
+
+pub type Puzzle { pub readonly island: Island, pub readonly answer: Spot }
+  claim not has_distant_twin(@island.terrain, @answer)
+
+// Takes the first candidate that no distant spot could be mistaken for.
+pub fn Puzzle.choose(take island: Island, candidates: [Spot]) -> Puzzle? {
+  claim (result is none) == every spot in candidates { has_distant_twin(island.terrain, spot) }
+  claim if result is some(puzzle) { puzzle.island == island and candidates.has(puzzle.answer) }
+
+  survey = sampled_spots.map(spot => skyline_from(island.terrain, spot))
+  for answer in candidates {
+    sketch = skyline_from(island.terrain, answer)
+    var is_ambiguous = false
+    for i, other in sampled_spots {
+      if answer.meters_to(other) >= distant and likeness(sketch, survey[i]) >= nearly_identical {
+        is_ambiguous = true
+      }
+    }
+
+    if not is_ambiguous { return Puzzle { island, answer } }
+  }
+
+  none
+}
