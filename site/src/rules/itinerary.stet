@@ -1,0 +1,49 @@
+// The islands of a voyage. They follow from its number, so friends can sail the same one.
+import random
+import ./eruption { erupt }
+import ./puzzle { Puzzle, sampled_spots }
+
+pub type VoyageNumber = u32
+
+pub type Light = dawn | morning | noon | sunset | dusk
+
+// The islands get harder. Where `steams` is true, a plume marks the highest summit.
+pub table Leg | cones: Int | glimpse_seconds: Int | steams: Bool | light: Light {
+  first       | 3          | 10                   | true         | :dawn
+  second      | 4          | 9                    | true         | :morning
+  third       | 4          | 8                    | false        | :noon
+  fourth      | 5          | 7                    | false        | :sunset
+  fifth       | 6          | 6                    | false        | :dusk
+}
+
+pub const leg_count = 5
+
+claim Leg.all.size == leg_count
+
+pub fn Leg.number(self) -> Int { Int(self) + 1 }
+
+pub fn puzzle_for(number: VoyageNumber, leg: Leg) -> Puzzle {
+  var rng = random.stream(number, Int(leg))
+
+  // An island that has no fair viewpoint is dropped, and another is raised.
+  loop {
+    island = erupt(edit rng, leg.cones)
+    candidates = rng.sample(sampled_spots, sampled_spots.size)
+    if Puzzle.choose(island, candidates) is some(puzzle) { return puzzle }
+  }
+}
+
+const first_names: List<Text> = [
+  "Cinder", "Ember", "Pumice", "Basalt", "Petrel", "Fulmar", "Sulfur", "Obsidian", "Gannet",
+  "Kettle", "Anvil", "Tern", "Brimstone", "Skua", "Lantern", "Bellows",
+]
+
+const last_names: List<Text> = ["Island", "Isle", "Rock", "Holm", "Skerry"]
+
+// No two islands of a voyage share a name.
+pub fn island_name(number: VoyageNumber, leg: Leg) -> Text {
+  var rng = random.stream(number, leg_count)
+  first = rng.sample(first_names, leg_count)
+  last = rng.sample(last_names, leg_count)
+  "{first[Int(leg)]} {last[Int(leg)]}"
+}

@@ -1,0 +1,93 @@
+// A game of five islands: what the player may do next, and what they've scored.
+import ./itinerary { Leg, VoyageNumber, leg_count }
+import ./waters { Spot }
+
+pub const full_points = 100
+
+// A guess this many meters off still gets full points, and then one goes for every 25 m.
+pub const bullseye = 150
+pub const meters_a_point = 25
+
+pub const most_looks = 2
+pub const second_look_cost = 15
+
+pub type Looks = Int where 0 <= it <= most_looks
+
+pub fn points_for(meters_off: Size, looks: Looks) -> Int {
+  claim 0 <= result <= full_points
+  claim (result == full_points) == (meters_off <= bullseye and looks < most_looks)
+
+  lost = max(meters_off - bullseye, 0).ceil_div(meters_a_point)
+  cost = if looks == most_looks { second_look_cost } else { 0 }
+  max(full_points - lost - cost, 0)
+}
+
+pub proof fn a_better_guess_never_scores_less(near: Size, far: Size, few: Looks, many: Looks) {
+  require near <= far, few <= many
+  claim points_for(near, few) >= points_for(far, many)
+}
+
+// A guess that has been made, and can't be taken back.
+pub data Fix { guess: Spot, answer: Spot, looks: Looks }
+
+pub fn Fix.meters_off(self) -> Size { @guess.meters_to(@answer) }
+
+pub fn Fix.points(self) -> Int { points_for(@meters_off(), @looks) }
+
+// `looks` counts the glimpses of the current island. While `is_revealed`, that island is the last
+// one in the log, and otherwise it's the one after.
+pub type Voyage {
+  pub readonly number: VoyageNumber,
+  pub readonly log: List<Fix> = [],
+  pub readonly looks: Looks = 0,
+  pub readonly is_revealed: Bool = false,
+}
+  claim if @is_revealed { 1 <= @log.size <= leg_count } else { @log.size < leg_count }
+
+pub fn Voyage.new(number: VoyageNumber) -> Voyage { Voyage { number } }
+
+pub fn Voyage.leg(self) -> Leg {
+  Leg.all[if @is_revealed { @log.size - 1 } else { @log.size }]
+}
+
+pub fn Voyage.is_over(self) -> Bool { @log.size == leg_count }
+
+pub fn Voyage.total(self) -> Int { @log.sum(fix => fix.points()) }
+
+pub fn Voyage.is_guessing(self) -> Bool { @looks > 0 and not @is_revealed }
+
+pub fn Voyage.look(edit self) -> Bool {
+  claim result == (old @looks < most_looks and not old @is_revealed)
+  claim @looks == old @looks + (if result { 1 } else { 0 })
+  claim @log == old @log
+
+  if @is_revealed or @looks == most_looks { return false }
+  @looks += 1
+  true
+}
+
+// An island takes one guess, and only after a glimpse of it.
+pub fn Voyage.anchor(edit self, guess: Spot, answer: Spot) -> Bool {
+  claim result == (old @looks > 0 and not old @is_revealed)
+  claim if result {
+    @is_revealed and @log == old @log + [Fix { guess, answer, looks: old @looks }]
+  }
+
+  claim if not result { identical(self, old self) }
+
+  if not @is_guessing() { return false }
+  @log.push(Fix { guess, answer, looks: @looks })
+  @is_revealed = true
+  true
+}
+
+pub fn Voyage.sail_on(edit self) -> Bool {
+  claim result == (old @is_revealed and @log.size < leg_count)
+  claim if result { @looks == 0 and not @is_revealed } else { identical(self, old self) }
+  claim @log == old @log
+
+  if not @is_revealed or @is_over() { return false }
+  @is_revealed = false
+  @looks = 0
+  true
+}
