@@ -1,0 +1,111 @@
+// The survey chart: the sea, the rings of equal height and the summits. North is up.
+import browser
+import vectors { vec2 }
+import ../rules/contours { Ring, interval, rings_at }
+import ../rules/island { Island }
+import ../rules/terrain { Point }
+import ../rules/waters { direction, farthest, nearest }
+import ./badge { draw_badge }
+import ./colors { css, land_tint }
+import ./sheet { Pixel, Sheet, ink, paper }
+
+// The chart shows this many meters each way from the middle of the island.
+const half_width = 3750.0
+
+// The sea ends here, at the compass ring.
+pub const rim = 3480.0
+
+const sea_ink = "#2c5d6b"
+const ring_ink = "#6b3a1e"
+
+pub fn to_pixel(sheet: Sheet, point: Point) -> Pixel {
+  vec2(half_width + point.x, half_width - point.y) * to_pixels(sheet, 1.0)
+}
+
+pub fn to_pixels(sheet: Sheet, meters: F64) -> F64 { meters * sheet.width / (2.0 * half_width) }
+
+pub fn draw_chart(sheet: Sheet, island: Island) {
+  draw_sea(sheet)
+  draw_compass(sheet)
+  draw_scale(sheet)
+  trace_rings(sheet, rings_at(island.terrain, -30))
+  sheet.fill("#e9f1e6")
+
+  highest = island.summits.first()?.height else 0
+  levels = List.filled_by(highest.ceil_div(interval), i => rings_at(island.terrain, i * interval))
+  for i, rings in levels { draw_level(sheet, rings, i * interval) }
+  label_levels(sheet, island, levels)
+  for summit in island.summits {
+    draw_badge(sheet, summit, to_pixel(sheet, summit.node.point()))
+  }
+}
+
+// The darker band is the open water, where a boat can be.
+fn draw_sea(sheet: Sheet) {
+  middle = to_pixel(sheet, vec2(0.0, 0.0))
+  sheet.circle(middle, to_pixels(sheet, rim))
+  sheet.fill(paper)
+  sheet.stroke(ink, 1.2)
+  sheet.circle(middle, to_pixels(sheet, F64(farthest)))
+  sheet.fill("#aed2d6")
+  sheet.stroke(ink, 0.8)
+  sheet.circle(middle, to_pixels(sheet, F64(nearest)))
+  sheet.fill("#d5e7e2")
+  sheet.stroke(sea_ink, 0.8, dash: 3.0)
+}
+
+fn draw_compass(sheet: Sheet) {
+  for degrees in 0..360 by 5 {
+    out = direction(F64(degrees).to_radians())
+    ends = [to_pixel(sheet, out * F64(farthest)), to_pixel(sheet, out * rim)]
+    sheet.line(ends, ink, if degrees % 45 == 0 { 2.0 } else { 0.7 })
+  }
+
+  for i, name in ["N", "NE", "E", "SE", "S", "SW", "W", "NW"] {
+    out = direction(F64(i * 45).to_radians())
+    at = to_pixel(sheet, out * rim) + vec2(out.x, -out.y) * (if i % 2 == 0 { 8.0 } else { 13.0 })
+    sheet.label(name, at, if i % 2 == 0 { "bold 12px" } else { "11px" })
+  }
+}
+
+fn draw_scale(sheet: Sheet) {
+  left = vec2(6.0, sheet.height - 8.0)
+  right = left + vec2(to_pixels(sheet, 1000.0), 0.0)
+  up = vec2(0.0, -5.0)
+  sheet.line([left + up, left, right, right + up], ink, 1.2)
+  sheet.label("1 km", left.mix(right, 0.5) + up * 2.0, "italic 13px")
+  sheet.pen.text_align = :right
+  sheet.label("Rings every {interval} m", vec2(sheet.width - 4.0, left.y - 3.0), "italic 13px")
+  sheet.pen.text_align = :center
+}
+
+fn trace_rings(sheet: Sheet, rings: [Ring]) {
+  sheet.pen.begin_path()
+  for ring in rings {
+    sheet.trace(ring.points.map(point => to_pixel(sheet, point)))
+    sheet.pen.close_path()
+  }
+}
+
+// As on a hiker's map, every fifth ring is heavier.
+fn draw_level(sheet: Sheet, rings: [Ring], level: Int) {
+  trace_rings(sheet, rings)
+  sheet.fill(css(land_tint(F64(level))))
+  sheet.stroke(if level == 0 { ink } else { ring_ink }, if level % 500 == 0 { 1.5 } else { 0.7 })
+}
+
+// Writes each height once, wherever its rings are farthest from the other words.
+fn label_levels(sheet: Sheet, island: Island, levels: [List<Ring>]) {
+  var taken = island.summits.map(summit => to_pixel(sheet, summit.node.point()))
+  for i in reverse 1..levels.size {
+    pixels = levels[i].flat_map(ring => ring.points.map(point => to_pixel(sheet, point)))
+    at = pixels.max_by(pixel => room_at(pixel, taken)) else continue
+    if room_at(at, taken) < 26 { continue }
+    sheet.label("{i * interval}", at, "italic 11px", color: ring_ink)
+    taken.push(at)
+  }
+}
+
+fn room_at(pixel: Pixel, taken: [Pixel]) -> Int {
+  taken.map(other => (other - pixel).length().to_int_clamped()).min() else Int.max_value()
+}
