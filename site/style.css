@@ -43,11 +43,22 @@ main > header {
 
 h1 { margin: 0 auto 0 0; font-size: 1.9rem; font-style: italic; font-weight: 500 }
 
+.layers { position: relative }
+.layers canvas { position: absolute; inset: 0; width: 100%; height: 100% }
+
+/* The view from the boat */
+
+.lookout { grid-area: lookout; position: relative; margin: 0.5rem 0 0 }
+
+.lookout .layers {
+  aspect-ratio: 100 / 53;
+  box-shadow: 0 0 0 1px var(--ink), 0 0 0 5px var(--paper), 0 0 0 6px var(--ink);
+}
+
 /* The chart */
 
 .chart-table { grid-area: chart }
-.chart { position: relative; aspect-ratio: 1 }
-.chart canvas { position: absolute; inset: 0; width: 100%; height: 100% }
+.chart { aspect-ratio: 1 }
 
 .summits {
   display: flex;

@@ -2,27 +2,23 @@
 import browser
 import ./drawing/badge { badge_color }
 import ./drawing/chart { draw_chart }
-import ./drawing/sheet { Sheet, device_width }
-import ./game { IslandId }
-
-fn keep_chart_drawn(canvas: HTMLCanvasElement) {
-  var drawn: (IslandId, Int)? = none
-  loop {
-    wanted = (game.island_id, device_width(canvas))
-    if drawn != wanted { draw_chart(Sheet.blank(canvas), game.puzzle.island) }
-    drawn = wanted
-    _ = await Window.next_frame()
-  }
-}
+import ./drawing/sheet { keep_drawn }
+import ./game
 
 pub view ChartTable() {
   <section class="chart-table" aria-label="Survey chart">
-    <div class="chart">
+    <div class="chart layers">
       <canvas
         id="rings"
         role="img"
         aria-label="The island's contours"
-        on.mount={await keep_chart_drawn(element)}
+        on.mount={
+          await keep_drawn(
+            element,
+            () => game.island_id,
+            sheet => draw_chart(sheet, game.puzzle.island),
+          )
+        }
       ></canvas>
     </div>
     <ol class="summits" aria-label="Summits">

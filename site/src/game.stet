@@ -8,3 +8,4 @@ pub data IslandId { voyage: VoyageNumber, leg: Leg }
 
 pub live island_id = practice_island
 pub live puzzle = puzzle_for(@island_id.voyage, @island_id.leg)
+pub live boat = @puzzle.answer

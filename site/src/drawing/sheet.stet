@@ -16,8 +16,23 @@ pub fn device_width(canvas: HTMLCanvasElement) -> Int {
   (F64(canvas.client_width) * window.device_pixel_ratio).round().to_int_clamped(1, 4096)
 }
 
+// Draws the canvas afresh whenever its size or its `subject` changes.
+pub fn keep_drawn<T: Equal + Owned>(
+  canvas: HTMLCanvasElement,
+  subject: fn() -> T,
+  draw: fn(Sheet),
+) {
+  var drawn: (T, Int)? = none
+  loop {
+    wanted = some((subject(), device_width(canvas)))
+    if drawn != wanted { draw(Sheet.blank(canvas)) }
+    drawn = wanted
+    _ = await Window.next_frame()
+  }
+}
+
 // Wipes the canvas, and sizes it for the screen.
-pub fn Sheet.blank(canvas: HTMLCanvasElement) -> Sheet {
+fn Sheet.blank(canvas: HTMLCanvasElement) -> Sheet {
   (width, height) = (F64(max(canvas.client_width, 1)), F64(max(canvas.client_height, 1)))
   columns = device_width(canvas)
   density = F64(columns) / width

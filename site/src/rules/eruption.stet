@@ -33,12 +33,14 @@ pub fn erupt(edit rng: Rng, cone_count: Int) -> Island {
   Island(Terrain(point => ground_height(cones, swell, point)))
 }
 
-// The first vent is kept near the middle, so that the highest cone always fits in the view.
+// The first vents get the highest cones, so they're kept near the middle, where they fit in the
+// view.
 fn scatter_vents(edit rng: Rng, count: Int) -> List<Point> {
   var vents: List<Point> = [any_direction(edit rng) * between(edit rng, 250.0, 700.0)]
   for _ in 0..500 {
     if vents.size >= count { break }
-    vent = any_direction(edit rng) * between(edit rng, 600.0, 1300.0)
+    farthest = min(700.0 + 200.0 * F64(vents.size), 1300.0)
+    vent = any_direction(edit rng) * between(edit rng, 600.0, farthest)
     if vents.all(other => (other - vent).length() >= vent_gap) { vents.push(vent) }
   }
 

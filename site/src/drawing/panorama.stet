@@ -1,0 +1,46 @@
+// The island as it's seen from the boat.
+import browser
+import vectors { vec2 }
+import ./relief { Relief, height_scale, sky_height }
+import ./sheet { Pixel, Sheet, ink }
+
+pub fn horizon(sheet: Sheet) -> F64 { (sheet.width * sky_height).round() }
+
+pub fn to_pixel(sheet: Sheet, across: F64, rise: F64) -> Pixel {
+  vec2(across * sheet.width, horizon(sheet) - rise * height_scale * sheet.width)
+}
+
+pub fn draw_land(sheet: Sheet, relief: Relief) {
+  picture = OffscreenCanvas(relief.columns, relief.rows)
+  pen = picture.get_context("2d") else panic("a canvas has a 2D context")
+  pen.put_image_data(ImageData(Uint8ClampedArray(relief.pixels), relief.columns), 0, 0)
+  height = sheet.width * F64(relief.rows) / F64(relief.columns)
+  sheet.pen.draw_image(picture, 0, horizon(sheet) - height, sheet.width, height)
+
+  // The reflection is the same picture, faint, squashed and upside down.
+  sheet.pen.save()
+  sheet.pen.transform(1, 0, 0, -0.4, 0, horizon(sheet))
+  sheet.pen.global_alpha = 0.25
+  sheet.pen.draw_image(picture, 0, -height, sheet.width, height)
+  sheet.pen.restore()
+  ink_crests(sheet, relief)
+}
+
+// Joins each crest to the closest one in the column before, unless that belongs to another ridge.
+fn ink_crests(sheet: Sheet, relief: Relief) {
+  step = 1.0 / F64(relief.columns)
+  sheet.pen.begin_path()
+  for column in 1..relief.columns {
+    across = (F64(column) + 0.5) * step
+    for crest in relief.crests[column] {
+      before = relief.crests[column - 1].min_by(it => (it.rise - crest.rise).abs()) else continue
+      if not before.rise.is_near(crest.rise, 5.0 * step) { continue }
+      sheet.trace([
+        to_pixel(sheet, across - step, before.rise),
+        to_pixel(sheet, across, crest.rise),
+      ])
+    }
+  }
+
+  sheet.stroke(ink, 1.2)
+}
