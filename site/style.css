@@ -55,10 +55,29 @@ h1 { margin: 0 auto 0 0; font-size: 1.9rem; font-style: italic; font-weight: 500
   box-shadow: 0 0 0 1px var(--ink), 0 0 0 5px var(--paper), 0 0 0 6px var(--ink);
 }
 
+.lookout figcaption {
+  display: flex;
+  flex-wrap: wrap;
+  justify-content: space-between;
+  gap: 0 1rem;
+  margin-top: 0.7rem;
+  color: var(--faint-ink);
+  font-size: 0.9rem;
+  font-style: italic;
+  font-variant-numeric: tabular-nums;
+}
+
 /* The chart */
 
 .chart-table { grid-area: chart }
-.chart { aspect-ratio: 1 }
+
+.chart {
+  aspect-ratio: 1;
+  border-radius: var(--radius);
+  cursor: crosshair;
+  touch-action: none;
+  user-select: none;
+}
 
 .summits {
   display: flex;

@@ -1,26 +1,53 @@
-// The chart, as a part of the page.
+// The chart, and steering the boat on it.
 import browser
+import widgets/shortcuts { Command }
 import ./drawing/badge { badge_color }
-import ./drawing/chart { draw_chart }
-import ./drawing/sheet { keep_drawn }
+import ./drawing/chart { draw_chart, point_at }
+import ./drawing/chart_marks
+import ./drawing/sheet { Sheet, keep_drawn }
 import ./game
+import ./rules/waters { Spot }
+
+pub type Order = clockwise | counterclockwise | closer | farther
+
+const helm_keys = [
+  Command { id: Order.clockwise, label: "Sail clockwise", keys: "left" },
+  Command { id: Order.counterclockwise, label: "Sail counterclockwise", keys: "right" },
+  Command { id: Order.closer, label: "Sail closer", keys: "up" },
+  Command { id: Order.farther, label: "Sail farther out", keys: "down" },
+]
+
+fn obey(order: Order) {
+  match order {
+    :clockwise => game.nudge(clockwise: 25)
+    :counterclockwise => game.nudge(clockwise: -25)
+    :closer => game.nudge(outward: -100)
+    :farther => game.nudge(outward: 100)
+  }
+}
+
+fn steer_toward(event: PointerEvent) {
+  game.steer_to(Spot.nearest_to(point_at(event.x / event.width, event.y / event.height)))
+}
+
+fn keep_rings_drawn(canvas: HTMLCanvasElement) {
+  await keep_drawn(canvas, () => game.island_id, sheet => draw_chart(sheet, game.puzzle.island))
+}
+
+fn keep_marks_drawn(canvas: HTMLCanvasElement) {
+  await keep_drawn(canvas, () => (game.island_id, game.boat), sheet => draw_marks(sheet))
+}
+
+fn draw_marks(sheet: Sheet) {
+  chart_marks.draw_beam(sheet, game.boat)
+  chart_marks.shade_hidden_ground(sheet, game.puzzle.island.terrain, game.boat)
+  chart_marks.draw_sight_lines(sheet, game.boat, game.sightings)
+  chart_marks.draw_boat(sheet, game.boat)
+}
 
 pub view ChartTable() {
-  <section class="chart-table" aria-label="Survey chart">
-    <div class="chart layers">
-      <canvas
-        id="rings"
-        role="img"
-        aria-label="The island's contours"
-        on.mount={
-          await keep_drawn(
-            element,
-            () => game.island_id,
-            sheet => draw_chart(sheet, game.puzzle.island),
-          )
-        }
-      ></canvas>
-    </div>
+  <section class="chart-table">
+    <Chart/>
     <ol class="summits" aria-label="Summits">
       for summit in game.puzzle.island.summits {
         <li>
@@ -29,4 +56,30 @@ pub view ChartTable() {
       }
     </ol>
   </section>
+}
+
+view Chart() {
+  // The pointer that's dragging the boat.
+  var held_by: Int? = none
+  var listener = shortcuts.Listener()
+
+  <div
+    id="chart"
+    class="chart layers"
+    role="application"
+    aria-label="Survey chart. The arrow keys move the boat."
+    tabindex="0"
+    on.keydown={if @listener.press(event, helm_keys) is some(order) { obey(order) }}
+    on.pointerdown={
+      if event.button != 0 { return }
+      @held_by = event.id
+      steer_toward(event)
+    }
+    on.pointermove={if @held_by == event.id { steer_toward(event) }}
+    on.pointerup={if @held_by == event.id { @held_by = none }}
+    on.pointercancel={@held_by = none}
+  >
+    <canvas id="rings" on.mount={await keep_rings_drawn(element)}></canvas>
+    <canvas id="marks" on.mount={await keep_marks_drawn(element)}></canvas>
+  </div>
 }

@@ -1,12 +1,14 @@
-import test_tabs { css, open_tab }
+import test_tabs { css }
 import ./rules/itinerary { puzzle_for }
 import ./rules/terrain { Node }
-import ./steps { badge_colors, chart_color, hex }
+import ./steps {
+  badge_colors, caption, chart_color, click_chart, hex, open_game, point_at_chart, wait_for_frame,
+}
 
 with test_tabs
 
 test "each summit is listed with its height, and has its badge where the grid has its top" {
-  tab = open_tab("/")
+  tab = open_game("/")
   summits = puzzle_for(3, :second).island.summits
   expect summits.size == 4
   expect tab.texts(css(".summits li")) == summits.map(top => "{top.number} {top.height} m")
@@ -18,7 +20,7 @@ test "each summit is listed with its height, and has its badge where the grid ha
 }
 
 test "the chart's tints follow the grid's heights" {
-  tab = open_tab("/")
+  tab = open_game("/")
   terrain = puzzle_for(3, :second).island.terrain
   tints = ["#eee5bd", "#ebd9a9", "#e8cc94", "#e3bd82"]
   var checked = 0, matched = 0
@@ -35,4 +37,50 @@ test "the chart's tints follow the grid's heights" {
 
   // These places are midway between rings, but a label may cover a few of them.
   expect checked > 80 and checked - matched <= 5
+}
+
+test "the boat follows a drag, and stays where it's let go" {
+  tab = open_game("/")
+  point_at_chart(tab, 0.0, 3000.0)
+  tab.pointer_down()
+  point_at_chart(tab, -3200.0, 0.0)
+  tab.pointer_up()
+  point_at_chart(tab, 3000.0, 0.0)
+  wait_for_frame()
+  expect caption(tab)[0] == "From the west (270°), 3.2 km out"
+  expect hex(chart_color(tab, "#marks", -3200.0, -15.0)) == "#1d5666"
+}
+
+test "a click on the land puts the boat in the nearest open water, and a right click does nothing" {
+  tab = open_game("/")
+  click_chart(tab, 1000.0, 1000.0)
+  tab.right_click(css(".chart"))
+  expect caption(tab)[0] == "From the northeast (45°), 2.6 km out"
+}
+
+test "an interrupted touch lets go of the boat" {
+  tab = open_game("/")
+  tab.finger_down(css(".chart"), 20.0, 20.0)
+  tab.cancel_touch()
+  point_at_chart(tab, 3000.0, 0.0)
+  expect caption(tab)[0] == "From the northwest (315°), 3.4 km out"
+}
+
+test "the arrow keys steer, go on while they're held, and stop at the edge of the open water" {
+  tab = open_game("/")
+  tab.focus(css(".chart"))
+  tab.key_down("left")
+  for _ in 0..4 { tab.key_repeat("left") }
+  tab.key_up("left")
+  tab.press("right")
+  for _ in 0..6 { tab.press("up") }
+  tab.press("down")
+  expect caption(tab)[0] == "From the south (190°), 2.7 km out"
+}
+
+test "the far side of the highest summit is shaded" {
+  tab = open_game("/")
+  top = puzzle_for(3, :second).island.summits[0].node.point()
+  expect chart_color(tab, "#marks", top.x - 60.0, top.y + 250.0).a == 69
+  expect chart_color(tab, "#marks", top.x - 20.0, top.y - 250.0).a == 0
 }

@@ -1,14 +1,40 @@
 // What the page tests share.
-import test_tabs { BrowserTab, TestColor, css }
+import test_tabs { BrowserTab, TestColor, css, open_blank_tab, wait }
 import vectors { vec2 }
+import ./rules/island { Summit }
 import ./rules/terrain { Terrain }
 import ./rules/waters { Spot }
+
+// Few frames keep a whole voyage quick to play.
+pub fn open_game(address: Str) -> BrowserTab {
+  tab = open_blank_tab()
+  tab.visit(address)
+  tab.set_frame_rate(4)
+  tab
+}
+
+pub fn wait_for_frame() { wait(300ms) }
+
+pub fn caption(tab: BrowserTab) -> List<Text> { tab.texts(css("figcaption span")) }
 
 // The pixel of the chart that's this many meters east and north of its middle.
 fn chart_pixel(tab: BrowserTab, east: F64, north: F64) -> (F64, F64) {
   width = tab.bounding_box(css(".chart")).width
   (width * (0.5 + east / 7500.0), width * (0.5 - north / 7500.0))
 }
+
+pub fn point_at_chart(tab: BrowserTab, east: F64, north: F64) {
+  (x, y) = chart_pixel(tab, east, north)
+  tab.point_at(css(".chart"), x, y)
+}
+
+pub fn click_chart(tab: BrowserTab, east: F64, north: F64) {
+  point_at_chart(tab, east, north)
+  tab.pointer_down()
+  tab.pointer_up()
+}
+
+pub fn place_boat(tab: BrowserTab, spot: Spot) { click_chart(tab, spot.point().x, spot.point().y) }
 
 pub fn chart_color(tab: BrowserTab, layer: Str, east: F64, north: F64) -> TestColor {
   (x, y) = chart_pixel(tab, east, north)
@@ -46,4 +72,22 @@ pub fn shows_view_from(tab: BrowserTab, terrain: Terrain, spot: Spot) -> Bool {
   }
 
   true
+}
+
+// Whether the view has a badge of a summit's color, above where that summit is from this spot.
+pub fn has_pin(tab: BrowserTab, summit: Summit, spot: Spot) -> Bool {
+  width = tab.bounding_box(css("#notes")).width
+  toward = summit.node.point() - spot.point()
+  aside =
+    (toward.x.atan2(toward.y).to_degrees() - F64(spot.bearing) / 10.0).floor_mod(360.0) - 180.0
+  x = width * (0.5 + aside / 110.0)
+  y = width * (0.42 - 0.68 * F64(summit.height) / toward.length())
+  for above in 8..60 {
+    for beside in [0.0, -2.0, 2.0] {
+      color = tab.color_at(css("#notes"), x + beside, max(y - F64(above), 0.0))
+      if hex(color) == badge_colors[summit.number - 1] { return true }
+    }
+  }
+
+  false
 }

@@ -13,7 +13,7 @@ import ./sheet { Pixel, Sheet, ink, paper }
 const half_width = 3750.0
 
 // The sea ends here, at the compass ring.
-pub const rim = 3480.0
+const rim = 3480.0
 
 const sea_ink = "#2c5d6b"
 const ring_ink = "#6b3a1e"
@@ -23,6 +23,11 @@ pub fn to_pixel(sheet: Sheet, point: Point) -> Pixel {
 }
 
 pub fn to_pixels(sheet: Sheet, meters: F64) -> F64 { meters * sheet.width / (2.0 * half_width) }
+
+// The point that's these fractions of the way across the chart and down it.
+pub fn point_at(across: F64, down: F64) -> Point {
+  vec2(2.0 * across - 1.0, 1.0 - 2.0 * down) * half_width
+}
 
 pub fn draw_chart(sheet: Sheet, island: Island) {
   draw_sea(sheet)

@@ -1,6 +1,8 @@
 // The island as it's seen from the boat.
 import browser
 import vectors { vec2 }
+import ../rules/sighting { Sighting }
+import ./badge { badge_radius, draw_badge }
 import ./relief { Relief, height_scale, sky_height }
 import ./sheet { Pixel, Sheet, ink }
 
@@ -43,4 +45,31 @@ fn ink_crests(sheet: Sheet, relief: Relief) {
   }
 
   sheet.stroke(ink, 1.2)
+}
+
+// Pins each summit's number above it. A hidden summit's pin is dotted, and goes down through the
+// land in front to where the summit would be.
+pub fn draw_pins(sheet: Sheet, sightings: [Sighting]) {
+  var badges = List<Pixel>()
+  for seen in sightings {
+    top = to_pixel(sheet, seen.across, seen.rise)
+    badge = clear_place(top, badges)
+    sheet.line([top, badge], ink, 1.0, dash: if seen.is_hidden() { 2.0 } else { 0.0 })
+    badges.push(badge)
+  }
+
+  for i, seen in sightings {
+    draw_badge(sheet, seen.summit, badges[i], is_hidden: seen.is_hidden())
+  }
+}
+
+// A badge slides up until it's clear of the others, and sideways if it runs out of sky.
+fn clear_place(top: Pixel, others: [Pixel]) -> Pixel {
+  ceiling = badge_radius + 2.0
+  var place = vec2(top.x, max(top.y - 20.0, ceiling))
+  while others.any(other => (other - place).length() < 2.0 * badge_radius + 2.0) {
+    if place.y > ceiling { place.y -= 1.0 } else { place.x += 1.0 }
+  }
+
+  place
 }

@@ -3,10 +3,10 @@ import ./terrain { Point, Terrain, land_radius }
 import ./waters { Spot, direction }
 
 // The view spans this many radians, or 110 degrees, which takes in all the land from any spot.
-pub const field_of_view = 1.92
+const field_of_view = 1.92
 
 // The ground is sampled this many meters apart, which is twice in each cell of the grid.
-pub const stride = 12.5
+const stride = 12.5
 
 // A line of sight. Its heading has a length of 1.
 pub data Ray { eye: Point, heading: Point }
@@ -58,4 +58,20 @@ pub fn Ray.crest(self, terrain: Terrain, within: F64 = F64.infinity()) -> Ground
   })
 
   crest
+}
+
+// The stretches of land along a ray that nearer land hides, as their near and far distances.
+pub fn Ray.hidden_stretches(self, terrain: Terrain) -> List<(F64, F64)> {
+  var stretches = List<(F64, F64)>()
+  @walk(terrain, ground => {
+    if ground.is_visible { return }
+    (near, far) = (ground.distance - stride / 2.0, ground.distance + stride / 2.0)
+    if edit stretches.last() is some(last) and last.1.is_near(near, 1.0) {
+      last.1 = far
+    } else {
+      stretches.push((near, far))
+    }
+  })
+
+  stretches
 }

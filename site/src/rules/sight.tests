@@ -22,3 +22,10 @@ test "a near peak hides the valley behind it, but not a higher top" {
     expect ground.is_visible == (ground.distance < 2401.0 or 3410.0 < ground.distance < 3601.0)
   })
 }
+
+test "the hidden land runs from each crest to the next slope in sight, or to the far coast" {
+  stretches = ray_across(spot_at(90), 0.5).hidden_stretches(twin_peaks().terrain)
+  expect stretches.size == 2
+  expect stretches[0].0.is_near(2400.0, stride) and stretches[0].1.is_near(3410.0, stride)
+  expect stretches[1].0.is_near(3600.0, stride) and stretches[1].1.is_near(4500.0, stride)
+}

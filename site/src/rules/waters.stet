@@ -53,8 +53,13 @@ const compass_points: List<Text> = [
   "north", "northeast", "east", "southeast", "south", "southwest", "west", "northwest",
 ]
 
-pub fn Spot.compass_point(self) -> Text {
+fn Spot.compass_point(self) -> Text {
   compass_points[(@bearing + full_turn / 16) * 8 / full_turn % 8]
+}
+
+// Such as "the southwest (225°), 3.0 km out".
+pub fn Spot.describe(self) -> Text {
+  "the {@compass_point()} ({@bearing / 10}°), {(F64(@range) / 1000.0).to_fixed(1)} km out"
 }
 
 // The shorter way round from one bearing to another, which is negative if it's counterclockwise.

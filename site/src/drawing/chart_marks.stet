@@ -1,0 +1,74 @@
+// What's drawn over the chart as the boat moves.
+import browser
+import vectors { vec2 }
+import ../rules/sight { ray_across }
+import ../rules/sighting { Sighting }
+import ../rules/terrain { Terrain }
+import ../rules/waters { Spot }
+import ./badge { badge_color, draw_badge }
+import ./chart { to_pixel, to_pixels }
+import ./sheet { Sheet, ink }
+
+// The hidden ground is shaded in this many thin wedges.
+const shadow_wedges = 260
+
+// A beam of light shows how much the view takes in.
+pub fn draw_beam(sheet: Sheet, spot: Spot) {
+  eye = to_pixel(sheet, spot.point())
+  edge = [0.0, 0.5, 1.0].map(across => to_pixel(sheet, ray_across(spot, across).at(3000.0)))
+  glow = sheet.pen.create_radial_gradient(eye.x, eye.y, 0, eye.x, eye.y, to_pixels(sheet, 1500.0))
+  glow.add_color_stop(0, "rgb(255 252 225 / 0.95)")
+  glow.add_color_stop(1, "rgb(255 252 225 / 0)")
+  sheet.pen.begin_path()
+  sheet.trace([eye] + edge)
+  sheet.pen.fill_style = glow
+  sheet.pen.fill()
+}
+
+// Shades the land that can't be seen from the boat.
+pub fn shade_hidden_ground(sheet: Sheet, terrain: Terrain, spot: Spot) {
+  sheet.pen.begin_path()
+  for wedge in 0..shadow_wedges {
+    left = ray_across(spot, F64(wedge) / F64(shadow_wedges))
+    right = ray_across(spot, F64(wedge + 1) / F64(shadow_wedges))
+    middle = ray_across(spot, (F64(wedge) + 0.5) / F64(shadow_wedges))
+    for (near, far) in middle.hidden_stretches(terrain) {
+      corners = [left.at(near), left.at(far), right.at(far), right.at(near)]
+      sheet.trace(corners.map(corner => to_pixel(sheet, corner)))
+    }
+  }
+
+  sheet.fill("rgb(45 45 90 / 0.27)")
+}
+
+// A line of sight is dotted from where it's blocked.
+pub fn draw_sight_lines(sheet: Sheet, spot: Spot, sightings: [Sighting]) {
+  eye = to_pixel(sheet, spot.point())
+  for seen in sightings {
+    top = to_pixel(sheet, seen.summit.node.point())
+    stop = seen.blocked_at.map(meters => to_pixel(sheet, ray_across(spot, seen.across).at(meters)))
+    sheet.line([eye, stop else top], badge_color(seen.summit), 1.2)
+    if stop is some(crest) {
+      sheet.line([crest, top], badge_color(seen.summit), 1.2, dash: 2.5)
+    }
+  }
+
+  for seen in sightings {
+    top = to_pixel(sheet, seen.summit.node.point())
+    draw_badge(sheet, seen.summit, top, is_hidden: seen.is_hidden())
+  }
+}
+
+pub fn draw_boat(sheet: Sheet, spot: Spot) {
+  at = to_pixel(sheet, spot.point())
+  hull = [vec2(-13.0, -2.0), vec2(14.0, -3.0), vec2(8.0, 5.0), vec2(-10.0, 5.0)]
+  mainsail = [vec2(0.0, -25.0), vec2(0.0, -5.0), vec2(-12.0, -5.0)]
+  jib = [vec2(2.5, -21.0), vec2(12.0, -5.5), vec2(2.5, -5.0)]
+  for (corners, color) in [(hull[..], "#1d5666"), (mainsail[..], "white"), (jib[..], "white")] {
+    sheet.pen.begin_path()
+    sheet.trace(corners.map(corner => at + corner))
+    sheet.pen.close_path()
+    sheet.fill(color)
+    sheet.stroke(ink, 1.2)
+  }
+}
