@@ -43,6 +43,8 @@ main > header {
 
 h1 { margin: 0 auto 0 0; font-size: 1.9rem; font-style: italic; font-weight: 500 }
 
+.tally { margin: 0 }
+
 .layers { position: relative }
 .layers canvas { position: absolute; inset: 0; width: 100%; height: 100% }
 
@@ -54,6 +56,8 @@ h1 { margin: 0 auto 0 0; font-size: 1.9rem; font-style: italic; font-weight: 500
   aspect-ratio: 100 / 53;
   box-shadow: 0 0 0 1px var(--ink), 0 0 0 5px var(--paper), 0 0 0 6px var(--ink);
 }
+
+.fuse { position: absolute; bottom: 0; left: 0; height: 5px; background: #ffd98a }
 
 .lookout figcaption {
   display: flex;
@@ -74,10 +78,10 @@ h1 { margin: 0 auto 0 0; font-size: 1.9rem; font-style: italic; font-weight: 500
 .chart {
   aspect-ratio: 1;
   border-radius: var(--radius);
-  cursor: crosshair;
-  touch-action: none;
   user-select: none;
 }
+
+.chart.steerable { cursor: crosshair; touch-action: none }
 
 .summits {
   display: flex;
@@ -98,3 +102,12 @@ h1 { margin: 0 auto 0 0; font-size: 1.9rem; font-style: italic; font-weight: 500
   font: bold 0.75rem / 1.5 system-ui, sans-serif;
   text-align: center;
 }
+
+/* What to do next */
+
+.orders { grid-area: orders; display: grid; align-content: start; gap: 0.7rem }
+.orders h2 { margin: 0; font-size: 1.4rem; outline: none }
+.orders h2 small { color: var(--faint-ink); font-size: 0.9rem; font-weight: normal }
+.orders p { margin: 0 }
+.orders .row { margin-top: 0.2rem }
+.orders .row > button { min-height: 2.75rem; padding-inline: 1rem }

@@ -8,13 +8,14 @@ import ./drawing/sheet { Sheet, keep_drawn }
 import ./game
 import ./rules/waters { Spot }
 
-pub type Order = clockwise | counterclockwise | closer | farther
+pub type Order = clockwise | counterclockwise | closer | farther | anchor
 
 const helm_keys = [
   Command { id: Order.clockwise, label: "Sail clockwise", keys: "left" },
   Command { id: Order.counterclockwise, label: "Sail counterclockwise", keys: "right" },
   Command { id: Order.closer, label: "Sail closer", keys: "up" },
   Command { id: Order.farther, label: "Sail farther out", keys: "down" },
+  Command { id: Order.anchor, label: "Drop anchor", keys: "enter" },
 ]
 
 fn obey(order: Order) {
@@ -23,6 +24,7 @@ fn obey(order: Order) {
     :counterclockwise => game.nudge(clockwise: -25)
     :closer => game.nudge(outward: -100)
     :farther => game.nudge(outward: 100)
+    :anchor => game.drop_anchor()
   }
 }
 
@@ -35,14 +37,22 @@ fn keep_rings_drawn(canvas: HTMLCanvasElement) {
 }
 
 fn keep_marks_drawn(canvas: HTMLCanvasElement) {
-  await keep_drawn(canvas, () => (game.island_id, game.boat), sheet => draw_marks(sheet))
+  await keep_drawn(
+    canvas,
+    () => (game.island_id, game.stage, game.boat),
+    sheet => draw_marks(sheet),
+  )
 }
 
 fn draw_marks(sheet: Sheet) {
-  chart_marks.draw_beam(sheet, game.boat)
-  chart_marks.shade_hidden_ground(sheet, game.puzzle.island.terrain, game.boat)
-  chart_marks.draw_sight_lines(sheet, game.boat, game.sightings)
-  chart_marks.draw_boat(sheet, game.boat)
+  boat = game.boat else return
+  chart_marks.draw_beam(sheet, boat)
+  if game.is_exploring {
+    chart_marks.shade_hidden_ground(sheet, game.puzzle.island.terrain, boat)
+  }
+
+  chart_marks.draw_sight_lines(sheet, boat, game.sightings)
+  chart_marks.draw_boat(sheet, boat)
 }
 
 pub view ChartTable() {
@@ -66,6 +76,7 @@ view Chart() {
   <div
     id="chart"
     class="chart layers"
+    class.steerable={game.stage != :waiting}
     role="application"
     aria-label="Survey chart. The arrow keys move the boat."
     tabindex="0"

@@ -9,7 +9,7 @@ with test_tabs
 
 test "each summit is listed with its height, and has its badge where the grid has its top" {
   tab = open_game("/")
-  summits = puzzle_for(3, :second).island.summits
+  summits = puzzle_for(21, :second).island.summits
   expect summits.size == 4
   expect tab.texts(css(".summits li")) == summits.map(top => "{top.number} {top.height} m")
   for i, summit in summits {
@@ -21,7 +21,7 @@ test "each summit is listed with its height, and has its badge where the grid ha
 
 test "the chart's tints follow the grid's heights" {
   tab = open_game("/")
-  terrain = puzzle_for(3, :second).island.terrain
+  terrain = puzzle_for(21, :second).island.terrain
   tints = ["#eee5bd", "#ebd9a9", "#e8cc94", "#e3bd82"]
   var checked = 0, matched = 0
   for north in -80..80 by 5 {
@@ -80,7 +80,7 @@ test "the arrow keys steer, go on while they're held, and stop at the edge of th
 
 test "the far side of the highest summit is shaded" {
   tab = open_game("/")
-  top = puzzle_for(3, :second).island.summits[0].node.point()
+  top = puzzle_for(21, :second).island.summits[0].node.point()
   expect chart_color(tab, "#marks", top.x - 60.0, top.y + 250.0).a == 69
   expect chart_color(tab, "#marks", top.x - 20.0, top.y - 250.0).a == 0
 }

@@ -7,7 +7,7 @@ with test_tabs
 
 test "the painted skyline is the grid's, as it's seen from the boat" {
   tab = open_game("/")
-  island = puzzle_for(3, :second).island
+  island = puzzle_for(21, :second).island
   for spot in [spot_at(20, range: 2650), spot_at(135), spot_at(260, range: 3350)] {
     place_boat(tab, spot)
     wait_for_frame()

@@ -91,3 +91,34 @@ pub fn has_pin(tab: BrowserTab, summit: Summit, spot: Spot) -> Bool {
 
   false
 }
+
+// A test's clock starts on this day.
+pub const today = 20270301
+
+pub const look_again = "Look again (−15 points)"
+
+pub fn start_voyage() -> BrowserTab {
+  tab = open_game("/")
+  tab.click("Sail today's voyage")
+  tab
+}
+
+pub fn guess(tab: BrowserTab, spot: Spot) {
+  tab.click("Take a look")
+  place_boat(tab, spot)
+  tab.click("Drop anchor")
+}
+
+pub fn heading(tab: BrowserTab) -> Text { tab.texts(css(".orders h2")).join("") }
+
+pub fn tally(tab: BrowserTab) -> Text { tab.texts(css(".tally")).join("") }
+
+// A spot on the same bearing that's 400 m away, which scores 90 points.
+pub fn just_off(answer: Spot) -> Spot {
+  answer.moved(outward: if answer.range < 3000 { 400 } else { -400 })
+}
+
+pub fn shows_land(tab: BrowserTab) -> Bool {
+  width = tab.bounding_box(css("#sky")).width
+  tab.color_at(css("#land"), width * 0.5, width * 0.41).a != 0
+}

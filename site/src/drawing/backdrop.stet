@@ -1,9 +1,9 @@
-// The sky and the sea. They look the same from every spot, so they give nothing away.
+// The sky, the sea, the steam and the fog. None of them shows which way the boat is facing.
 import browser
 import math { tau }
 import random
 import vectors { vec2 }
-import ./colors { Color, css }
+import ./colors { Color, css, rgb }
 import ./panorama { horizon }
 import ./sheet { Pixel, Sheet }
 import ./weather { Weather }
@@ -58,5 +58,32 @@ fn draw_waves(sheet: Sheet, weather: Weather, seconds: F64) {
     half = sheet.width * (0.008 + 0.03 * nearness) * (0.5 + swell)
     color = css(weather.haze, opacity: 0.4 * swell)
     sheet.line([vec2(x - half, y), vec2(x, y - nearness), vec2(x + half, y)], color, 0.6 + nearness)
+  }
+}
+
+// The steam goes straight up, since a wind would give the bearing away.
+pub fn draw_steam(sheet: Sheet, vent: Pixel, seconds: F64, opacity: F64) {
+  for i in 0..36 {
+    age = (seconds * 0.07 + F64(i) / 36.0).floor_mod(1.0)
+    center = vent + vec2((F64(i) * 2.4 + age * 3.0).sin() * 0.018, -0.26) * age * sheet.width
+    color = rgb(0xffffff).mix(rgb(0x8d8790), F64(i % 3) * 0.3)
+    puff(
+      sheet,
+      center,
+      sheet.width * (0.007 + 0.045 * age),
+      1.1,
+      color,
+      0.8 * (1.0 - age) * opacity,
+    )
+  }
+}
+
+pub fn draw_fog(sheet: Sheet, weather: Weather, seconds: F64, thickness: F64) {
+  var rng = random.new(2)
+  for i in 0..34 {
+    x = drifted(sheet, F64(i) * 0.618 + seconds * (0.004 + 0.008 * rng.float()))
+    center = vec2(x, horizon(sheet) * (0.38 + 0.56 * F64(i) / 34.0))
+    color = weather.haze.mix(if i % 3 == 0 { weather.sky } else { rgb(0xffffff) }, 0.55)
+    puff(sheet, center, sheet.width * (0.06 + 0.05 * rng.float()), 3.0, color, 0.85 * thickness)
   }
 }

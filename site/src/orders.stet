@@ -1,0 +1,95 @@
+// The words and buttons under the view, which say what to do next.
+import icons { Icon }
+import locale
+import ./game
+import ./reveal { Reveal }
+import ./rules/itinerary { VoyageNumber, island_name }
+import ./rules/voyage { most_looks, second_look_cost }
+
+pub view Orders() {
+  <section class="orders">
+    match game.stage {
+      :practice => <Welcome/>
+      :waiting => <Approach/>
+      :guessing => <Guess/>
+      :revealed(fix) => <Reveal fix={fix}/>
+    }
+  </section>
+}
+
+// The date's digits make the number, so everyone gets the same islands that day.
+fn todays_voyage() -> VoyageNumber {
+  today = locale.local_date(Clock.now()) else panic("the clock gives a date")
+  u32(today.year * 10_000 + today.month * 100 + today.day)
+}
+
+view Welcome() {
+  <h2>"A new island has risen from the sea"</h2>
+  <p>
+    "You have its survey chart, and a few seconds to see what a passing sailor saw. "
+    "Can you put a boat where the sketch was made?"
+  </p>
+  <p>
+    <strong>"Try it first: drag the boat round the chart. "</strong>
+    "Watch the summits change order, and hide behind each other."
+  </p>
+  <div class="row">
+    <button class="primary" on.click={game.set_sail(todays_voyage())}>
+      <Icon name={icons.sailboat}/>"Sail today's voyage"
+    </button>
+    <button on.click={game.set_sail(u32(Random.below(1_000_000)))}>
+      <Icon name={icons.dices}/>"Random voyage"
+    </button>
+  </div>
+}
+
+// The chart gets the focus, so that the arrow keys are ready.
+fn look() {
+  game.look()
+  Window.focus("chart")
+}
+
+view Approach() {
+  live leg = game.island_id.leg
+
+  <h2>"{island_name(game.island_id.voyage, @leg)} lies in the fog"</h2>
+  <p>
+    "Study the chart for as long as you like. When you look, the fog will lift for "
+    <strong>"{@leg.glimpse_seconds} seconds"</strong>". "
+    if @leg.steams {
+      "Summit 1 is still steaming, so you can tell it from the others."
+    } else {
+      "This island has cooled, so there's no steam to mark summit 1."
+    }
+  </p>
+  <div class="row">
+    <button class="primary" autofocus on.click={look()}>
+      <Icon name={icons.eye}/>"Take a look"
+    </button>
+  </div>
+}
+
+view Guess() {
+  live can_look = game.glimpse_left is none and game.trip?.looks != most_looks
+
+  <h2>"Where was this sketched?"</h2>
+  <p>
+    "The sailor was in the ring of darker water, facing the middle of the island. "
+    "The farther out they were, the smaller it looks."
+  </p>
+  <p role="status">
+    if game.boat is some(boat) {
+      "Your boat is in {boat.describe()}."
+    } else {
+      <strong>"Click or tap the chart to place your boat."</strong>
+    }
+  </p>
+  <div class="row">
+    <button class="primary" disabled={game.boat is none} on.click={game.drop_anchor()}>
+      <Icon name={icons.anchor}/>"Drop anchor"
+    </button>
+    <button disabled={not @can_look} on.click={look()}>
+      <Icon name={icons.eye}/>"Look again (−{second_look_cost} points)"
+    </button>
+  </div>
+}
