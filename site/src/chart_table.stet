@@ -52,6 +52,7 @@ fn draw_marks(sheet: Sheet) {
   }
 
   chart_marks.draw_sight_lines(sheet, boat, game.sightings)
+  if game.stage is :revealed(fix) { chart_marks.draw_passage(sheet, fix) }
   chart_marks.draw_boat(sheet, boat)
 }
 

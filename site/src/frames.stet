@@ -15,4 +15,7 @@ pub fn each_frame(duration: F64, advance: fn(F64)) {
   }
 }
 
+// Goes from 0 to 1 as `share` does, but starts and stops gently.
+pub fn eased(share: F64) -> F64 { share * share * (3.0 - 2.0 * share) }
+
 pub fn is_motion_reduced() -> Bool { Window.matches_media("(prefers-reduced-motion: reduce)") }

@@ -1,9 +1,9 @@
 // What the page knows, and all the ways that it can change.
-import ./frames { each_frame, is_motion_reduced }
+import ./frames { each_frame, eased, is_motion_reduced }
 import ./rules/itinerary { Leg, VoyageNumber, puzzle_for }
 import ./rules/sighting { Sighting, sightings_from }
 import ./rules/voyage { Fix, Voyage }
-import ./rules/waters { Spot }
+import ./rules/waters { Progress, Spot, along, arrived }
 
 // The island that the page opens on, for practice.
 const practice_island = IslandId { voyage: 21, leg: :second }
@@ -13,6 +13,9 @@ const south = Spot { bearing: 1800, range: 3000 }
 
 // The practice boat turns a tenth of a degree in this many milliseconds.
 const cruise_pace = 16.0
+
+// The boat waits at the guess for this long, so that the player can take in the view from there.
+const pause_at_guess = 1.2s
 
 pub data IslandId { voyage: VoyageNumber, leg: Leg }
 
@@ -24,6 +27,9 @@ var is_cruising = not is_motion_reduced()
 
 // While the fog is open, the milliseconds until it has closed again.
 pub var glimpse_left: F64? = none
+
+// How far the boat has sailed from the guess toward the true spot.
+pub var progress: Progress = 0
 
 pub live stage = stage_of(@trip)
 
@@ -59,9 +65,14 @@ pub fn sail_on() {
 }
 
 fn clear_the_deck() {
-  @is_cruising = false
+  stop_the_boat()
   @glimpse_left = none
   @boat = none
+}
+
+fn stop_the_boat() {
+  @is_cruising = false
+  sail_the_passage.stop()
 }
 
 pub fn look() {
@@ -79,12 +90,38 @@ task close_the_fog {
 pub fn drop_anchor() {
   guess = @boat else return
   answer = @puzzle.answer
-  if edit @trip is some(trip) and trip.anchor(guess, answer) { @glimpse_left = none }
+  if edit @trip is some(trip) and trip.anchor(guess, answer) {
+    @glimpse_left = none
+    sail_the_passage()
+  }
+}
+
+pub action sail_the_passage() {
+  restart if running
+
+  :revealed(fix) = @stage else return
+  duration = 1500.0 + F64(fix.meters_off())
+  move_along(0)
+  await sleep(pause_at_guess)
+  await each_frame(duration, elapsed => {
+    move_along((eased(elapsed / duration) * F64(arrived)).to_int_clamped(0, arrived))
+  })
+}
+
+pub fn scrub_to(reached: Progress) {
+  stop_the_boat()
+  move_along(reached)
+}
+
+fn move_along(reached: Progress) {
+  :revealed(fix) = @stage else return
+  @progress = reached
+  @boat = along(fix.guess, fix.answer, reached)
 }
 
 pub fn steer_to(spot: Spot) {
   if @stage == :waiting { return }
-  @is_cruising = false
+  stop_the_boat()
   @boat = spot
 }
 

@@ -8,6 +8,7 @@ import ./drawing/weather { weather_at }
 import ./frames { each_frame, is_motion_reduced }
 import ./game
 import ./rules/sighting { left_to_right, sightings_from }
+import ./rules/skyline { skyline_from }
 
 // More columns of land than this would slow the boat down, and the ink lines stay sharp anyway.
 const most_columns = 720
@@ -20,6 +21,7 @@ var seconds = 0.0
 
 live weather = weather_at(game.island_id.leg.light)
 live fog = fog_thickness()
+live sketch = skyline_from(game.puzzle.island.terrain, game.puzzle.answer, columns: most_columns)
 
 task stir_the_air {
   if is_motion_reduced() { return }
@@ -64,10 +66,13 @@ fn draw_land(sheet: Sheet) {
 }
 
 fn keep_notes_drawn(canvas: HTMLCanvasElement) {
-  await keep_drawn(canvas, () => game.sightings, sheet => draw_notes(sheet))
+  await keep_drawn(canvas, () => (game.stage, game.sightings), sheet => draw_notes(sheet))
 }
 
-fn draw_notes(sheet: Sheet) { panorama.draw_pins(sheet, game.sightings) }
+fn draw_notes(sheet: Sheet) {
+  if game.stage is :revealed(_) { panorama.draw_outline(sheet, @sketch) }
+  panorama.draw_pins(sheet, game.sightings)
+}
 
 pub view Lookout() {
   <figure class="lookout">

@@ -1,7 +1,9 @@
 // What the player is told once their guess is in.
 import icons { Icon }
 import ./game
+import ./rules/skyline { likeness, skyline_from }
 import ./rules/voyage { Fix, bullseye, most_looks, second_look_cost }
+import ./rules/waters { Spot, arrived }
 
 fn verdict(meters_off: Int) -> Str {
   if meters_off <= bullseye { return "Spot on!" }
@@ -19,11 +21,44 @@ pub view Reveal(fix: Fix) {
     "for {fix.points().with_noun("point", "points")}"
     if fix.looks == most_looks { <small>" with −{second_look_cost} for looking again"</small> }
   </h2>
+  <Passage/>
   <div class="row">
     if game.trip?.is_over() == false {
       <button class="primary" on.click={game.sail_on()}>
         "Next island"<Icon name={icons.arrow_right}/>
       </button>
     }
+    <button on.click={game.sail_the_passage()}>
+      <Icon name={icons.rotate_ccw}/>"Sail it again"
+    </button>
   </div>
+}
+
+fn likeness_from(spot: Spot) -> Int {
+  terrain = game.puzzle.island.terrain
+  likeness(skyline_from(terrain, spot), skyline_from(terrain, game.puzzle.answer))
+}
+
+view Passage() {
+  <div class="passage">
+    "Your guess"
+    <input
+      type="range"
+      aria-label="The passage from your guess to the true spot"
+      min="0"
+      max={arrived}
+      step="10"
+      value={game.progress}
+      on.input={game.scrub_to(value)}
+    />
+    "True spot"
+  </div>
+  if game.boat is some(boat) {
+    <p class="likeness">
+      "The "
+      <span class="red-ink">"red outline"</span>
+      " is the sketch. The view from your boat matches it "
+      <strong>"{likeness_from(boat)}%"</strong>"."
+    </p>
+  }
 }

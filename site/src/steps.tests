@@ -47,7 +47,7 @@ pub const badge_colors: List<Text> = ["#26221f", "#1763a6", "#26753a", "#7b3fa0"
 
 // A plain model of the view, which shares nothing with the game's but the grid. It gives the height
 // of the skyline above the horizon, in widths of the view.
-fn modeled_skyline(terrain: Terrain, spot: Spot, across: F64) -> F64 {
+pub fn modeled_skyline(terrain: Terrain, spot: Spot, across: F64) -> F64 {
   bearing = (F64(spot.bearing) / 10.0).to_radians()
   gaze = bearing + (180.0 + (across - 0.5) * 110.0).to_radians()
   eye = vec2(bearing.sin(), bearing.cos()) * F64(spot.range)

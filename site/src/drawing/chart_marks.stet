@@ -4,10 +4,11 @@ import vectors { vec2 }
 import ../rules/sight { ray_across }
 import ../rules/sighting { Sighting }
 import ../rules/terrain { Terrain }
-import ../rules/waters { Spot }
+import ../rules/voyage { Fix, bullseye }
+import ../rules/waters { Spot, along, arrived }
 import ./badge { badge_color, draw_badge }
 import ./chart { to_pixel, to_pixels }
-import ./sheet { Sheet, ink }
+import ./sheet { Sheet, ink, paper, red_ink }
 
 // The hidden ground is shaded in this many thin wedges.
 const shadow_wedges = 260
@@ -71,4 +72,30 @@ pub fn draw_boat(sheet: Sheet, spot: Spot) {
     sheet.fill(color)
     sheet.stroke(ink, 1.2)
   }
+}
+
+// The course from the guess to the true spot, with a mark at each end.
+pub fn draw_passage(sheet: Sheet, fix: Fix) {
+  course = List.filled_by(101, i => along(fix.guess, fix.answer, i * arrived / 100))
+  sheet.line(course.map(spot => to_pixel(sheet, spot.point())), ink, 1.6, dash: 4.0)
+  sheet.circle(to_pixel(sheet, fix.guess.point()), 5.0)
+  sheet.fill(paper)
+  sheet.stroke(ink, 2.0)
+
+  // A guess inside this circle gets full points.
+  target = to_pixel(sheet, fix.answer.point())
+  sheet.circle(target, to_pixels(sheet, F64(bullseye)))
+  sheet.stroke(red_ink, 1.5)
+  for arm in [vec2(5.0, 5.0), vec2(5.0, -5.0)] {
+    sheet.line([target - arm, target + arm], red_ink, 3.0)
+  }
+
+  // If the two are close, their labels would collide.
+  if fix.meters_off() > 700 { label_spot(sheet, fix.guess, "guess", ink) }
+  label_spot(sheet, fix.answer, "sketch", red_ink)
+}
+
+fn label_spot(sheet: Sheet, spot: Spot, words: Str, color: Str) {
+  below = vec2(0.0, to_pixels(sheet, F64(bullseye)) + 8.0)
+  sheet.label(words, to_pixel(sheet, spot.point()) + below, "bold italic 13px", color: color)
 }

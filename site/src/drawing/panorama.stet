@@ -2,9 +2,10 @@
 import browser
 import vectors { vec2 }
 import ../rules/sighting { Sighting }
+import ../rules/skyline { Rise, rise_scale }
 import ./badge { badge_radius, draw_badge }
 import ./relief { Relief, height_scale, sky_height }
-import ./sheet { Pixel, Sheet, ink }
+import ./sheet { Pixel, Sheet, ink, red_ink }
 
 pub fn horizon(sheet: Sheet) -> F64 { (sheet.width * sky_height).round() }
 
@@ -72,4 +73,16 @@ fn clear_place(top: Pixel, others: [Pixel]) -> Pixel {
   }
 
   place
+}
+
+// Lays a skyline over the view, as a red dashed line.
+pub fn draw_outline(sheet: Sheet, rises: [Rise]) {
+  first = rises.find_where(rise => rise > 0) else return
+  last = rises.find_last_where(rise => rise > 0) else return
+  pixels = List.filled_by(rises.size, i => {
+    to_pixel(sheet, (F64(i) + 0.5) / F64(rises.size), F64(rises[i]) / rise_scale)
+  })
+
+  sheet.line(pixels[first..last + 1], "rgb(255 255 255 / 0.6)", 3.5)
+  sheet.line(pixels[first..last + 1], red_ink, 2.0, dash: 4.0)
 }

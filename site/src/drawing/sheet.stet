@@ -4,8 +4,9 @@ import math { tau }
 import vectors { Vec2 }
 
 pub const ink = "#2b2118"
+pub const red_ink = "#c22f1c"
 pub const paper = "#f8f1e0"
-pub const serif = "'Iowan Old Style', Palatino, 'Palatino Linotype', serif"
+const serif = "'Iowan Old Style', Palatino, 'Palatino Linotype', serif"
 
 pub type Pixel = Vec2<F64>
 

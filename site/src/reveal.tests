@@ -1,0 +1,101 @@
+import test_tabs { BrowserTab, css, wait }
+import ./rules/itinerary { puzzle_for }
+import ./rules/shapes { spot_at }
+import ./rules/waters { Spot }
+import ./steps {
+  badge_colors, caption, chart_color, guess, has_pin, hex, modeled_skyline, place_boat,
+  shows_view_from, start_voyage, tally, today, wait_for_frame,
+}
+
+with test_tabs
+
+const slider = "The passage from your guess to the true spot"
+
+fn is_at(tab: BrowserTab, spot: Spot) -> Bool { caption(tab)[0] == "From {spot.describe()}" }
+
+fn shown_likeness(tab: BrowserTab) -> F64 {
+  figure = tab.texts(css(".likeness strong"))[0].replace("%", "")
+  figure.to_float() else panic("the likeness is a number")
+}
+
+test "the boat sails from the guess to the true spot, and the skyline changes with it" {
+  tab = start_voyage()
+  puzzle = puzzle_for(today, :first)
+  wrong = puzzle.answer.moved(clockwise: -1600)
+  guess(tab, wrong)
+  wait_for_frame()
+  expect shows_view_from(tab, puzzle.island.terrain, wrong)
+  mark = puzzle.answer.point()
+  expect hex(chart_color(tab, "#marks", mark.x, mark.y)) == "#c22f1c"
+
+  wait(5s)
+  expect not is_at(tab, wrong) and not is_at(tab, puzzle.answer)
+  wait(5s)
+  expect is_at(tab, puzzle.answer) and shown_likeness(tab) == 100.0
+  expect shows_view_from(tab, puzzle.island.terrain, puzzle.answer)
+
+  tab.click("Sail it again")
+  expect is_at(tab, wrong)
+}
+
+test "each summit has the same badge on the chart and in the view, all through the passage" {
+  set_time_limit(2m)
+  tab = start_voyage()
+  puzzle = puzzle_for(today, :first)
+  wrong = puzzle.answer.moved(clockwise: -1600)
+  guess(tab, wrong)
+  for quarter in reverse 0..=4 {
+    tab.type(slider, "{quarter * 250}")
+    wait(2s)
+    boat = wrong.moved(clockwise: quarter * 400)
+    expect shows_view_from(tab, puzzle.island.terrain, boat)
+    for i, summit in puzzle.island.summits {
+      expect has_pin(tab, summit, boat)
+      top = summit.node.point()
+      colors = List.filled_by(11, step => chart_color(tab, "#marks", top.x - F64(step * 12), top.y))
+      expect colors.any(color => hex(color) == badge_colors[i])
+    }
+  }
+}
+
+test "the red outline is the sketch's skyline, and the percentage is its overlap with the view" {
+  tab = start_voyage()
+  puzzle = puzzle_for(today, :first)
+  guess(tab, spot_at(200))
+  wait_for_frame()
+  width = tab.bounding_box(css("#notes")).width
+  var both = 0.0, either = 0.0
+  for column in 0..100 {
+    across = F64(column) / 100.0
+    sketched = modeled_skyline(puzzle.island.terrain, puzzle.answer, across)
+    guessed = modeled_skyline(puzzle.island.terrain, spot_at(200), across)
+    both += min(sketched, guessed)
+    either += max(sketched, guessed)
+    if sketched > 0.01 {
+      expect tab.color_at(css("#notes"), across * width, (0.42 - sketched) * width).a > 0
+    }
+  }
+
+  expect shown_likeness(tab).is_near(100.0 * both / either, 1.5)
+}
+
+test "steering during the reveal stops the passage, and doesn't change the score" {
+  tab = start_voyage()
+  guess(tab, puzzle_for(today, :first).answer)
+  place_boat(tab, spot_at(300))
+  wait(4s)
+  expect is_at(tab, spot_at(300))
+  tab.press_in(css(".chart"), "enter")
+  expect tally(tab) == "Island 1 of 5 · 100 points"
+}
+
+test "a passage that's left halfway doesn't move the next island's boat" {
+  tab = start_voyage()
+  guess(tab, puzzle_for(today, :first).answer.moved(clockwise: 1800))
+  wait(2s)
+  tab.click("Next island")
+  tab.click("Take a look")
+  place_boat(tab, spot_at(90))
+  wait(2s)
+  expect tab.is_visible("Your boat is in the east (90°), 3.0 km out.")
+}
