@@ -1,6 +1,7 @@
 // What the player is told once their guess is in.
 import icons { Icon }
 import ./game
+import ./rules/lesson { lesson_for }
 import ./rules/skyline { likeness, skyline_from }
 import ./rules/voyage { Fix, bullseye, most_looks, second_look_cost }
 import ./rules/waters { Spot, arrived }
@@ -21,6 +22,7 @@ pub view Reveal(fix: Fix) {
     "for {fix.points().with_noun("point", "points")}"
     if fix.looks == most_looks { <small>" with −{second_look_cost} for looking again"</small> }
   </h2>
+  <p class="lesson">{lesson_for(game.puzzle.island, fix)}</p>
   <Passage/>
   <div class="row">
     if game.trip?.is_over() == false {

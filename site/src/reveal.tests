@@ -99,3 +99,13 @@ test "a passage that's left halfway doesn't move the next island's boat" {
   wait(2s)
   expect tab.is_visible("Your boat is in the east (90°), 3.0 km out.")
 }
+
+// Summit 2 of this island is due north of summit 1, and the sketch is from the east.
+test "a guess from the wrong side is told which summits changed places" {
+  tab = start_voyage()
+  guess(tab, spot_at(270))
+  expect caption(tab)[1] == "Left to right: 2, 1 (3 is hidden)"
+  expect tab.has_text(css(".lesson"), "In the sketch, summit 1 is left of 2.")
+  tab.type(slider, "1000")
+  expect caption(tab)[1] == "Left to right: 1, 3, 2"
+}
