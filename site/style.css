@@ -106,13 +106,18 @@ h1 { margin: 0 auto 0 0; font-size: 1.9rem; font-style: italic; font-weight: 500
 /* What to do next */
 
 .orders { grid-area: orders; display: grid; align-content: start; gap: 0.7rem }
-.orders h2 { margin: 0; font-size: 1.4rem; outline: none }
-.orders h2 small { color: var(--faint-ink); font-size: 0.9rem; font-weight: normal }
-.orders p { margin: 0 }
-.orders .row { margin-top: 0.2rem }
-.orders .row > button { min-height: 2.75rem; padding-inline: 1rem }
+.orders > h2 { margin: 0; font-size: 1.4rem; outline: none }
+.orders > h2 small { color: var(--faint-ink); font-size: 0.9rem; font-weight: normal }
+.orders > p { margin: 0 }
+.orders > .row { margin-top: 0.2rem }
+.orders > .row > button { min-height: 2.75rem; padding-inline: 1rem }
 
 .passage { display: flex; align-items: center; gap: 0.7rem; font-size: 0.9rem; white-space: nowrap }
 .passage input { flex: 1; min-width: 0 }
 .likeness { color: var(--faint-ink); font-size: 0.9rem; font-variant-numeric: tabular-nums }
 .red-ink { color: var(--sketch); text-decoration: underline dashed; text-underline-offset: 0.25em }
+
+/* Dialogs */
+
+dialog { width: 34rem; border: 1px solid var(--ink); color: var(--ink); background: var(--paper) }
+dialog h2 { font-size: 1.5rem; outline: none }

@@ -25,16 +25,25 @@ pub var trip: Voyage? = none
 pub var boat: Spot? = south
 var is_cruising = not is_motion_reduced()
 
+// An earlier island that the player has gone back to, from the logbook.
+var revisited: Leg? = none
+
 // While the fog is open, the milliseconds until it has closed again.
 pub var glimpse_left: F64? = none
 
 // How far the boat has sailed from the guess toward the true spot.
 pub var progress: Progress = 0
 
-pub live stage = stage_of(@trip)
+pub live island_id = match @trip {
+  some(trip) => IslandId { voyage: trip.number, leg: @revisited else trip.leg() }
+  none => practice_island
+}
 
-pub live island_id =
-  @trip.map(it => IslandId { voyage: it.number, leg: it.leg() }) else practice_island
+pub live stage: Stage = match @trip {
+  some(trip) if trip.log.get(Int(@island_id.leg)) is some(fix) => :revealed(fix)
+  some(trip) => if trip.is_guessing() { :guessing } else { :waiting }
+  none => :practice
+}
 
 pub live puzzle = puzzle_for(@island_id.voyage, @island_id.leg)
 pub live glimpse_length = F64(@island_id.leg.glimpse_seconds * 1000)
@@ -49,23 +58,26 @@ pub live sightings: List<Sighting> = if @is_exploring and @boat is some(boat) {
   []
 }
 
-fn stage_of(current: Voyage?) -> Stage {
-  under_way = current else return :practice
-  if under_way.is_revealed and under_way.log.last() is some(fix) { return :revealed(fix) }
-  if under_way.is_guessing() { :guessing } else { :waiting }
-}
-
 pub fn set_sail(number: VoyageNumber) {
   @trip = Voyage(number)
   clear_the_deck()
 }
 
+pub fn set_sail_anywhere() { set_sail(u32(Random.below(1_000_000))) }
+
 pub fn sail_on() {
   if edit @trip is some(trip) and trip.sail_on() { clear_the_deck() }
 }
 
+pub fn revisit(leg: Leg) {
+  if @trip?.is_over() != true { return }
+  @revisited = leg
+  sail_the_passage()
+}
+
 fn clear_the_deck() {
   stop_the_boat()
+  @revisited = none
   @glimpse_left = none
   @boat = none
 }

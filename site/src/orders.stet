@@ -37,7 +37,7 @@ view Welcome() {
     <button class="primary" on.click={game.set_sail(todays_voyage())}>
       <Icon name={icons.sailboat}/>"Sail today's voyage"
     </button>
-    <button on.click={game.set_sail(u32(Random.below(1_000_000)))}>
+    <button on.click={game.set_sail_anywhere()}>
       <Icon name={icons.dices}/>"Random voyage"
     </button>
   </div>

@@ -1,6 +1,7 @@
 // What the player is told once their guess is in.
 import icons { Icon }
 import ./game
+import ./logbook { Logbook }
 import ./rules/lesson { lesson_for }
 import ./rules/skyline { likeness, skyline_from }
 import ./rules/voyage { Fix, bullseye, most_looks, second_look_cost }
@@ -25,15 +26,34 @@ pub view Reveal(fix: Fix) {
   <p class="lesson">{lesson_for(game.puzzle.island, fix)}</p>
   <Passage/>
   <div class="row">
-    if game.trip?.is_over() == false {
-      <button class="primary" on.click={game.sail_on()}>
-        "Next island"<Icon name={icons.arrow_right}/>
-      </button>
-    }
+    <WayOn/>
     <button on.click={game.sail_the_passage()}>
       <Icon name={icons.rotate_ccw}/>"Sail it again"
     </button>
   </div>
+}
+
+view WayOn() {
+  var is_logbook_open = false
+
+  // This button can appear just where "Drop anchor" was, so it ignores the rest of a double click.
+  fn go_on(event: PointerEvent) {
+    if event.click_count > 1 { return }
+    if game.trip?.is_over() == true { @is_logbook_open = true } else { game.sail_on() }
+  }
+
+  trip = game.trip else return
+
+  <button class="primary" on.click={go_on(event)}>
+    if trip.is_over() {
+      <Icon name={icons.book_open}/>"Open the logbook"
+    } else {
+      "Next island"<Icon name={icons.arrow_right}/>
+    }
+  </button>
+  if @is_logbook_open {
+    <Logbook trip={trip} on.close={@is_logbook_open = false}/>
+  }
 }
 
 fn likeness_from(spot: Spot) -> Int {

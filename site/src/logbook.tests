@@ -1,0 +1,57 @@
+import test_tabs { BrowserTab, css, role, wait }
+import ./rules/itinerary { Leg, island_name, puzzle_for }
+import ./steps {
+  guess, heading, just_off, look_again, place_boat, shows_view_from, start_voyage, tally, today,
+}
+
+with test_tabs
+
+// This scores 100, 90, 0, 100 and 85.
+fn finish_voyage() -> BrowserTab {
+  answers = Leg.all.map(leg => puzzle_for(today, leg).answer)
+  tab = start_voyage()
+  for spot in [answers[0], just_off(answers[1]), answers[2].moved(clockwise: 1800), answers[3]] {
+    guess(tab, spot)
+    tab.click("Next island")
+  }
+
+  tab.click("Take a look")
+  wait(7s)
+  tab.click(look_again)
+  place_boat(tab, answers[4])
+  tab.click("Drop anchor")
+  tab.click("Open the logbook")
+  tab
+}
+
+test "the logbook adds up the voyage, and a new one starts from nothing" {
+  set_time_limit(2m)
+  tab = finish_voyage()
+  across = 2 * puzzle_for(today, :third).answer.range
+  expect tab.texts(css(".logbook h2")) == ["Navigator, with 375 of 500 points"]
+  expect tab.texts(css(".logbook tbody tr")) == [
+    "{island_name(today, :first)} 0 m 1 100",
+    "{island_name(today, :second)} 400 m 1 90",
+    "{island_name(today, :third)} {across.with_commas()} m 1 0",
+    "{island_name(today, :fourth)} 0 m 1 100",
+    "{island_name(today, :fifth)} 0 m 2 85",
+  ]
+
+  tab.click("New voyage")
+  expect tally(tab) == "Island 1 of 5 · 0 points" and tab.count(role(:dialog)) == 0
+}
+
+test "an island can be revisited, and that doesn't carry over to the next voyage" {
+  set_time_limit(2m)
+  tab = finish_voyage()
+  puzzle = puzzle_for(today, :second)
+  tab.click("Revisit {island_name(today, :second)}")
+  wait(4s)
+  expect heading(tab) == "Close by. 400 m off, for 90 points"
+  expect tally(tab) == "Island 2 of 5 · 375 points"
+  expect shows_view_from(tab, puzzle.island.terrain, puzzle.answer)
+
+  tab.click("Open the logbook")
+  tab.click("New voyage")
+  expect tally(tab) == "Island 1 of 5 · 0 points" and tab.is_visible("Take a look")
+}
