@@ -1,22 +1,52 @@
+import icons { Icon }
+import site
+import widgets/dialog
+import widgets/toasts
+import widgets/tooltips
+import ./bookmark
 import ./chart_table { ChartTable }
 import ./game
 import ./lookout { Lookout }
 import ./orders { Orders }
 import ./rules/itinerary { leg_count }
 
+const config = site.Config { base: "./" }
+
 view Page() {
   <main class="light">
-    <header>
-      <h1>"Where Was This Sketched"</h1>
-      if game.trip is some(trip) {
-        <p class="tally">
-          "Island {game.island_id.leg.number()} of {leg_count} · "
-          <strong>{trip.total().with_noun("point", "points")}</strong>
-        </p>
-      }
-    </header>
+    <Masthead/>
     <Lookout/>
     <ChartTable/>
     <Orders/>
+    <dialog.ConfirmDialog/>
+    <toasts.ToastList/>
+    <tooltips.Tooltips/>
   </main>
+}
+
+fn ask_to_leave() {
+  detail = "You'll go back to the practice island, and this score won't be kept."
+  if await dialog.confirm("Leave this voyage?", detail: detail, accept: "Leave", decline: "Stay") {
+    bookmark.abandon_voyage()
+  }
+}
+
+view Masthead() {
+  <header>
+    <h1>"Where Was This Sketched"</h1>
+    if game.trip is some(trip) {
+      <p class="tally">
+        "Island {game.island_id.leg.number()} of {leg_count} · "
+        <strong>{trip.total().with_noun("point", "points")}</strong>
+      </p>
+      <button
+        class="ghost icon"
+        aria-label="Leave the voyage"
+        data-tip="Leave the voyage"
+        on.click={await ask_to_leave()}
+      >
+        <Icon name={icons.log_out}/>
+      </button>
+    }
+  </header>
 }

@@ -58,12 +58,21 @@ pub live sightings: List<Sighting> = if @is_exploring and @boat is some(boat) {
   []
 }
 
-pub fn set_sail(number: VoyageNumber) {
-  @trip = Voyage(number)
-  clear_the_deck()
-}
+pub fn set_sail(number: VoyageNumber) { take_up(Voyage(number)) }
 
 pub fn set_sail_anywhere() { set_sail(u32(Random.below(1_000_000))) }
+
+pub fn take_up(take voyage: Voyage) {
+  @trip = voyage
+  clear_the_deck()
+  if @stage is :revealed(_) { sail_the_passage() }
+}
+
+pub fn return_to_practice() {
+  @trip = none
+  clear_the_deck()
+  @boat = south
+}
 
 pub fn sail_on() {
   if edit @trip is some(trip) and trip.sail_on() { clear_the_deck() }

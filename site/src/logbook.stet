@@ -3,6 +3,8 @@ import fields
 import icons { Icon }
 import extra/data_table
 import widgets/dialog
+import widgets/toasts
+import ./bookmark
 import ./game
 import ./rules/itinerary { Leg, island_name, leg_count }
 import ./rules/voyage { Voyage, full_points }
@@ -16,6 +18,19 @@ table rank_for(total: Int) -> Str {
   275..=374 => "Pilot"
   375..=449 => "Navigator"
   else      => "Master surveyor"
+}
+
+fn standing(trip: Voyage) -> Text {
+  "{rank_for(trip.total())}, with {trip.total()} of {leg_count * full_points} points"
+}
+
+fn copy_challenge(trip: Voyage) {
+  link = bookmark.link_to_share()
+  if await Clipboard.write("Where Was This Sketched? {standing(trip)}. Your turn: {link}") {
+    toasts.show("Copied your score, and a link to these islands.", kind: :success)
+  } else {
+    toasts.show("That couldn't be copied. Send your friend this page's address.", kind: :error)
+  }
 }
 
 fn entries_of(trip: Voyage) -> List<Entry> {
@@ -44,9 +59,7 @@ pub view Logbook(trip: Voyage, on.close) {
   <dialog.Dialog class="logbook" aria-label="Logbook" on.close={on.close()}>
     <hgroup>
       <p>"The logbook of voyage {trip.number}"</p>
-      <h2 tabindex="-1" autofocus>
-        "{rank_for(trip.total())}, with {trip.total()} of {leg_count * full_points} points"
-      </h2>
+      <h2 tabindex="-1" autofocus>{standing(trip)}</h2>
     </hgroup>
     <data_table.Table table={@table} label="Islands" cards={false}>
       view cell(entry, field) {
@@ -70,6 +83,9 @@ pub view Logbook(trip: Voyage, on.close) {
     <div class="row">
       <button class="primary" on.click={game.set_sail_anywhere()}>
         <Icon name={icons.dices}/>"New voyage"
+      </button>
+      <button on.click={await copy_challenge(trip)}>
+        <Icon name={icons.link}/>"Challenge a friend"
       </button>
       <button class="ghost end" on.click={on.close()}>"Close"</button>
     </div>

@@ -37,8 +37,13 @@ test "the logbook adds up the voyage, and a new one starts from nothing" {
     "{island_name(today, :fifth)} 0 m 2 85",
   ]
 
+  tab.click("Challenge a friend")
+  message = tab.copied() else ""
+  expect message.contains("375 of 500 points") and message.ends_with("/?voyage=20270301")
+
   tab.click("New voyage")
   expect tally(tab) == "Island 1 of 5 · 0 points" and tab.count(role(:dialog)) == 0
+  expect tab.address() != "/?voyage=20270301"
 }
 
 test "an island can be revisited, and that doesn't carry over to the next voyage" {

@@ -1,6 +1,7 @@
 // The words and buttons under the view, which say what to do next.
 import icons { Icon }
 import locale
+import ./bookmark
 import ./game
 import ./reveal { Reveal }
 import ./rules/itinerary { VoyageNumber, island_name }
@@ -34,7 +35,15 @@ view Welcome() {
     "Watch the summits change order, and hide behind each other."
   </p>
   <div class="row">
-    <button class="primary" on.click={game.set_sail(todays_voyage())}>
+    if bookmark.linked_voyage is some(number) {
+      <button class="primary" on.click={game.set_sail(number)}>
+        <Icon name={icons.link}/>"Sail voyage {number}"
+      </button>
+    }
+    <button
+      class.primary={bookmark.linked_voyage is none}
+      on.click={game.set_sail(todays_voyage())}
+    >
       <Icon name={icons.sailboat}/>"Sail today's voyage"
     </button>
     <button on.click={game.set_sail_anywhere()}>

@@ -1,4 +1,5 @@
 // A game of five islands: what the player may do next, and what they've scored.
+import json { Json }
 import ./itinerary { Leg, VoyageNumber, leg_count }
 import ./waters { Spot }
 
@@ -29,6 +30,7 @@ pub proof fn a_better_guess_never_scores_less(near: Size, far: Size, few: Looks,
 
 // A guess that has been made, and can't be taken back.
 pub data Fix { guess: Spot, answer: Spot, looks: Looks }
+pub Fix is Json
 
 pub fn Fix.meters_off(self) -> Size { @guess.meters_to(@answer) }
 
@@ -43,6 +45,8 @@ pub type Voyage {
   pub readonly is_revealed: Bool = false,
 }
   claim if @is_revealed { 1 <= @log.size <= leg_count } else { @log.size < leg_count }
+
+pub Voyage is Json
 
 pub fn Voyage.new(number: VoyageNumber) -> Voyage { Voyage { number } }
 

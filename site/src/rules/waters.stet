@@ -1,4 +1,5 @@
 // Where a boat can be, and how it sails from one place to another.
+import json { Json }
 import vectors { vec2 }
 import ./terrain { Point, land_radius }
 
@@ -20,6 +21,7 @@ pub type Progress = Int where 0 <= it <= arrived
 
 // A place in open water, as seen from the middle of the island.
 pub data Spot { bearing: Bearing, range: Range }
+pub Spot is Json
 
 pub fn Spot.angle(self) -> F64 { (F64(@bearing) / 10.0).to_radians() }
 
