@@ -121,3 +121,5 @@ h1 { margin: 0 auto 0 0; font-size: 1.9rem; font-style: italic; font-weight: 500
 
 dialog { width: 34rem; border: 1px solid var(--ink); color: var(--ink); background: var(--paper) }
 dialog h2 { font-size: 1.5rem; outline: none }
+.help h3 { font-size: 1.05rem }
+.help li + li { margin-top: 0.3rem }

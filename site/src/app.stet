@@ -6,6 +6,7 @@ import widgets/tooltips
 import ./bookmark
 import ./chart_table { ChartTable }
 import ./game
+import ./help { Help }
 import ./lookout { Lookout }
 import ./orders { Orders }
 import ./rules/itinerary { leg_count }
@@ -32,6 +33,8 @@ fn ask_to_leave() {
 }
 
 view Masthead() {
+  var shows_help = false
+
   <header>
     <h1>"Where Was This Sketched"</h1>
     if game.trip is some(trip) {
@@ -48,5 +51,14 @@ view Masthead() {
         <Icon name={icons.log_out}/>
       </button>
     }
+    <button
+      class="ghost icon"
+      aria-label="Help"
+      data-tip="How to read an island"
+      on.click={@shows_help = true}
+    >
+      <Icon name={icons.circle_question_mark}/>
+    </button>
   </header>
+  if @shows_help { <Help on.close={@shows_help = false}/> }
 }

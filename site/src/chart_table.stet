@@ -10,7 +10,7 @@ import ./rules/waters { Spot }
 
 pub type Order = clockwise | counterclockwise | closer | farther | anchor
 
-const helm_keys = [
+pub const helm_keys = [
   Command { id: Order.clockwise, label: "Sail clockwise", keys: "left" },
   Command { id: Order.counterclockwise, label: "Sail counterclockwise", keys: "right" },
   Command { id: Order.closer, label: "Sail closer", keys: "up" },
