@@ -43,6 +43,13 @@ main > header {
 
 h1 { margin: 0 auto 0 0; font-size: 1.9rem; font-style: italic; font-weight: 500 }
 
+main .row > button:not(.primary, .ghost) {
+  border: 1px solid var(--faint-ink);
+  background: #fffaee;
+
+  &:hover:enabled { background: white }
+}
+
 .tally { margin: 0 }
 
 .layers { position: relative }
@@ -50,7 +57,7 @@ h1 { margin: 0 auto 0 0; font-size: 1.9rem; font-style: italic; font-weight: 500
 
 /* The view from the boat */
 
-.lookout { grid-area: lookout; position: relative; margin: 0.5rem 0 0 }
+.lookout { grid-area: lookout; container-type: inline-size; margin: 0.5rem 0 0; scroll-margin-top: 6rem }
 
 .lookout .layers {
   aspect-ratio: 100 / 53;
@@ -61,7 +68,6 @@ h1 { margin: 0 auto 0 0; font-size: 1.9rem; font-style: italic; font-weight: 500
 
 .lookout figcaption {
   display: flex;
-  flex-wrap: wrap;
   justify-content: space-between;
   gap: 0 1rem;
   margin-top: 0.7rem;
@@ -69,6 +75,11 @@ h1 { margin: 0 auto 0 0; font-size: 1.9rem; font-style: italic; font-weight: 500
   font-size: 0.9rem;
   font-style: italic;
   font-variant-numeric: tabular-nums;
+}
+
+/* The caption keeps one height, so that what's under it doesn't move as the boat does. */
+@container (max-width: 33rem) {
+  .lookout figcaption { flex-direction: column; height: 2lh }
 }
 
 /* The chart */
@@ -121,5 +132,36 @@ h1 { margin: 0 auto 0 0; font-size: 1.9rem; font-style: italic; font-weight: 500
 
 dialog { width: 34rem; border: 1px solid var(--ink); color: var(--ink); background: var(--paper) }
 dialog h2 { font-size: 1.5rem; outline: none }
+.logbook { --background: var(--paper); --card: var(--paper); --popover: var(--paper) }
+.logbook tr { --row-background: var(--paper) }
 .help h3 { font-size: 1.05rem }
 .help li + li { margin-top: 0.3rem }
+
+/* On a narrow screen, all is in one column, and the buttons stay at the bottom. */
+
+@media (max-width: 56rem) and (orientation: portrait), (max-width: 36rem) {
+  main {
+    grid-template: "header" "lookout" "chart" "orders" / minmax(0, 32rem);
+    gap: 0.4rem;
+    padding: 0.5rem 0.8rem 7rem;
+  }
+
+  main > header { gap: 0 0.2rem; padding-bottom: 0.2rem }
+  h1 { font-size: 1.25rem }
+  .tally { order: 1; width: 100%; font-size: 0.85rem }
+  .lookout figcaption { font-size: 0.8rem; line-height: 1.25 }
+  .summits { gap: 0.2rem 0.5rem; font-size: 0.8rem }
+  .orders > h2 { font-size: 1.15rem }
+  dialog { padding: 1rem }
+
+  .orders > .row {
+    position: fixed;
+    inset: auto 0 0;
+    justify-content: center;
+    padding: 0.5rem;
+    border-top: 1px solid var(--rule);
+    background: var(--paper);
+  }
+
+  .orders > .row > button { padding-inline: 0.6rem; font-size: 0.85rem }
+}

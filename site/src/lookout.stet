@@ -20,12 +20,23 @@ const fog_fade = 500.0
 var seconds = 0.0
 
 live weather = weather_at(game.island_id.leg.light)
+live is_glimpsing = game.glimpse_left is not none
 live fog = fog_thickness()
 live sketch = skyline_from(game.puzzle.island.terrain, game.puzzle.answer, columns: most_columns)
 
 task stir_the_air {
   if is_motion_reduced() { return }
   await each_frame(F64.infinity(), elapsed => @seconds = elapsed / 1000.0)
+}
+
+// On a small screen, the view may have been scrolled away when a glimpse or a reveal begins.
+task stay_in_sight {
+  restart on game.stage, @is_glimpsing
+
+  // The player may be aiming at the chart as the fog closes, so nothing moves then.
+  if game.stage == :guessing and not @is_glimpsing { return }
+  await next_draw()
+  Window.scroll_into_view("lookout")
 }
 
 // From 0 when the view is clear to 1 when it's lost.
@@ -75,7 +86,7 @@ fn draw_notes(sheet: Sheet) {
 }
 
 pub view Lookout() {
-  <figure class="lookout">
+  <figure id="lookout" class="lookout">
     <div class="layers" role="img" aria-label="The view from sea level">
       <canvas id="sky" on.mount={await keep_sky_drawn(element)}></canvas>
       <canvas

@@ -36,15 +36,13 @@ pub view Reveal(fix: Fix) {
 view WayOn() {
   var is_logbook_open = false
 
-  // This button can appear just where "Drop anchor" was, so it ignores the rest of a double click.
-  fn go_on(event: PointerEvent) {
-    if event.click_count > 1 { return }
+  fn go_on() {
     if game.trip?.is_over() == true { @is_logbook_open = true } else { game.sail_on() }
   }
 
   trip = game.trip else return
 
-  <button class="primary" on.click={go_on(event)}>
+  <button class="primary" on.click={go_on()}>
     if trip.is_over() {
       <Icon name={icons.book_open}/>"Open the logbook"
     } else {
