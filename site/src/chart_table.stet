@@ -45,6 +45,12 @@ fn keep_marks_drawn(canvas: HTMLCanvasElement) {
 }
 
 fn draw_marks(sheet: Sheet) {
+  match game.stage {
+    :practice => chart_marks.draw_hint(sheet, "Drag the boat round the island")
+    :guessing if game.boat is none => chart_marks.draw_hint(sheet, "Place your boat in this ring")
+    else => {}
+  }
+
   boat = game.boat else return
   chart_marks.draw_beam(sheet, boat)
   if game.is_exploring {

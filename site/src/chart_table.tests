@@ -1,8 +1,9 @@
-import test_tabs { css }
+import test_tabs { BrowserTab, css }
 import ./rules/itinerary { puzzle_for }
 import ./rules/terrain { Node }
 import ./steps {
-  badge_colors, caption, chart_color, click_chart, hex, open_game, point_at_chart, wait_for_frame,
+  badge_colors, caption, chart_color, click_chart, hex, open_game, point_at_chart, start_voyage,
+  wait_for_frame,
 }
 
 with test_tabs
@@ -83,4 +84,18 @@ test "the far side of the highest summit is shaded" {
   top = puzzle_for(21, :second).island.summits[0].node.point()
   expect chart_color(tab, "#marks", top.x - 60.0, top.y + 250.0).a == 69
   expect chart_color(tab, "#marks", top.x - 20.0, top.y - 250.0).a == 0
+}
+
+fn shows_hint(tab: BrowserTab) -> Bool {
+  wait_for_frame()
+  List.filled_by(20, i => chart_color(tab, "#marks", F64(i * 13), 2980.0)).any(color => color.a > 0)
+}
+
+test "the chart asks for a boat from the first look until it has one" {
+  tab = start_voyage()
+  expect not shows_hint(tab)
+  tab.click("Take a look")
+  expect shows_hint(tab)
+  click_chart(tab, 0.0, -3000.0)
+  expect not shows_hint(tab)
 }

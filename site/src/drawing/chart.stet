@@ -69,7 +69,8 @@ fn draw_compass(sheet: Sheet) {
   for i, name in ["N", "NE", "E", "SE", "S", "SW", "W", "NW"] {
     out = direction(F64(i * 45).to_radians())
     at = to_pixel(sheet, out * rim) + vec2(out.x, -out.y) * (if i % 2 == 0 { 8.0 } else { 13.0 })
-    sheet.label(name, at, if i % 2 == 0 { "bold 12px" } else { "11px" })
+    inside = at.map(place => place.clamp(6.0, sheet.width - 6.0))
+    sheet.label(name, inside, if i % 2 == 0 { "bold 12px" } else { "11px" })
   }
 }
 

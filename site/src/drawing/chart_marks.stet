@@ -5,10 +5,10 @@ import ../rules/sight { ray_across }
 import ../rules/sighting { Sighting }
 import ../rules/terrain { Terrain }
 import ../rules/voyage { Fix, bullseye }
-import ../rules/waters { Spot, along, arrived }
+import ../rules/waters { Spot, along, arrived, farthest, nearest }
 import ./badge { badge_color, draw_badge }
 import ./chart { to_pixel, to_pixels }
-import ./sheet { Sheet, ink, paper, red_ink }
+import ./sheet { Sheet, ink, paper, red_ink, serif }
 
 // The hidden ground is shaded in this many thin wedges.
 const shadow_wedges = 260
@@ -98,4 +98,24 @@ pub fn draw_passage(sheet: Sheet, fix: Fix) {
 fn label_spot(sheet: Sheet, spot: Spot, words: Str, color: Str) {
   below = vec2(0.0, to_pixels(sheet, F64(bullseye)) + 8.0)
   sheet.label(words, to_pixel(sheet, spot.point()) + below, "bold italic 13px", color: color)
+}
+
+// Letters a hint along the open water, centered on north, as a chart names a strait.
+pub fn draw_hint(sheet: Sheet, words: Str) {
+  sheet.pen.font = "italic {max(sheet.width / 30.0, 15.0).round()}px {serif}"
+  sheet.pen.fill_style = "#174652"
+  radius = to_pixels(sheet, F64(nearest + farthest) / 2.0)
+  letters = words.chars.map(letter => "{letter}")
+  angles = letters.map(letter => (sheet.pen.measure_text(letter).width + 1.0) / radius)
+
+  sheet.pen.save()
+  sheet.pen.translate(sheet.width / 2.0, sheet.height / 2.0)
+  sheet.pen.rotate(-angles.sum() / 2.0)
+  for i, letter in letters {
+    sheet.pen.rotate(angles[i] / 2.0)
+    sheet.pen.fill_text(letter, 0, -radius)
+    sheet.pen.rotate(angles[i] / 2.0)
+  }
+
+  sheet.pen.restore()
 }

@@ -6,7 +6,7 @@ import vectors { Vec2 }
 pub const ink = "#2b2118"
 pub const red_ink = "#c22f1c"
 pub const paper = "#f8f1e0"
-const serif = "'Iowan Old Style', Palatino, 'Palatino Linotype', serif"
+pub const serif = "'Iowan Old Style', Palatino, 'Palatino Linotype', serif"
 
 pub type Pixel = Vec2<F64>
 
