@@ -2,8 +2,8 @@ import test_tabs { css, role, wait }
 import ./rules/itinerary { puzzle_for }
 import ./rules/shapes { spot_at }
 import ./steps {
-  caption, guess, has_pin, heading, just_off, look_again, place_boat, shows_land, shows_view_from,
-  start_voyage, tally, today, wait_for_frame,
+  caption, chart_color, guess, has_pin, heading, just_off, look_again, place_boat, shows_land,
+  shows_view_from, start_voyage, tally, today, wait_for_frame,
 }
 
 with test_tabs
@@ -33,6 +33,9 @@ test "placing the boat gives nothing away" {
   wait(1s)
   expect shows_view_from(tab, puzzle.island.terrain, puzzle.answer)
   expect not [elsewhere, puzzle.answer].any(spot => has_pin(tab, puzzle.island.summits[0], spot))
+  for point in [puzzle.answer.point(), puzzle.island.summits[1].node.point()] {
+    expect chart_color(tab, "#marks", point.x, point.y).a == 0
+  }
 
   wait(10s)
   place_boat(tab, puzzle.answer)
@@ -97,4 +100,18 @@ test "an island can be played with the keys alone, and a second Enter changes no
   tab.press("enter")
   tab.press_in(css(".chart"), "enter")
   expect tab.is_visible("Next island") and tally(tab) == before
+}
+
+test "the steam rises from summit 1, as the page says" {
+  tab = start_voyage()
+  expect tab.has_text(css(".orders"), "Summit 1 is still steaming")
+  tab.click("Take a look")
+  wait(2s)
+
+  // From the east, summit 1 is 47% of the way across, and summit 2 is at 59%. The steam is bluer
+  // than the dawn sky.
+  width = tab.bounding_box(css("#sky")).width
+  blues =
+    [0.468, 0.59, 0.9].map(across => tab.color_at(css("#sky"), across * width, 0.235 * width).b)
+  expect blues[0] > blues[2] + 8 and (blues[1] - blues[2]).abs() <= 2
 }

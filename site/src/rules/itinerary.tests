@@ -1,3 +1,6 @@
+import ./skyline { skyline_from }
+import ./waters { Spot }
+
 test "a voyage's number gives the same puzzle each time, and each leg a new island" {
   puzzle = puzzle_for(7, :second)
   expect puzzle_for(7, :second) == puzzle
@@ -11,4 +14,22 @@ test "the islands gain summits as a voyage goes on" {
 
 test "a voyage's islands have different names" (number: VoyageNumber) {
   expect Set.of(Leg.all.map(leg => island_name(number, leg))).size == 5
+}
+
+test "no sampled spot a kilometer from a real answer shares 85% of its silhouette" {
+  puzzle = puzzle_for(11, each(Leg.first, Leg.third, Leg.fifth))
+  sketch = skyline_from(puzzle.island.terrain, puzzle.answer)
+  for bearing in 0..3600 by 50 {
+    for range in [2700, 3000, 3300] {
+      other = Spot { bearing, range }
+      if (other.point() - puzzle.answer.point()).length() < 1000.0 { continue }
+      var differing = 0, whole = 0
+      for i, rise in skyline_from(puzzle.island.terrain, other) {
+        differing += (Int(rise) - Int(sketch[i])).abs()
+        whole += max(rise, sketch[i])
+      }
+
+      expect differing * 100 > whole * 15
+    }
+  }
 }

@@ -23,6 +23,12 @@ spec fn has_distant_twin(terrain: Terrain, spot: Spot) -> Bool {
 
 pub type Puzzle { pub readonly island: Island, pub readonly answer: Spot }
   claim not has_distant_twin(@island.terrain, @answer)
+  // Whatever the thresholds, nobody is marked a kilometer wrong at a sampled spot that has the very
+  // skyline that they were shown.
+  claim every guess in sampled_spots {
+    @answer.meters_to(guess) < 1000
+      or skyline_from(@island.terrain, guess) != skyline_from(@island.terrain, @answer)
+  }
 
 // Takes the first candidate that no distant spot could be mistaken for.
 pub fn Puzzle.choose(take island: Island, candidates: [Spot]) -> Puzzle? {

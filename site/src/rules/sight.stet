@@ -37,16 +37,16 @@ pub fn Ray.walk(self, terrain: Terrain, visit: fn(Ground)) {
   // Only the part of the ray that's within the land's radius can meet any.
   midway = -@eye.dot(@heading)
   half_chord = max(F64(land_radius).powi(2) - @at(midway).length_squared(), 0.0).sqrt()
-  var distance = midway - half_chord, highest = 0.0
-  while distance < midway + half_chord {
+  steps = (2.0 * half_chord / stride).ceil().to_int_clamped()
+  var highest = 0.0
+  for step in 0..steps {
+    distance = midway - half_chord + F64(step) * stride
     height = terrain.height_at(@at(distance))
     if height > 0.0 {
       rise = height / distance
       visit(Ground { distance, height, rise, is_visible: rise > highest })
       highest = max(highest, rise)
     }
-
-    distance += stride
   }
 }
 

@@ -28,6 +28,9 @@ fn rise_at(terrain: Terrain, spot: Spot, across: F64) -> Rise {
 // that either covers, rounded down.
 pub fn likeness(a: [Rise], b: [Rise]) -> Percent {
   require a.size == b.size
+  spec shared = range_list(0, a.size).sum(i => Int(min(a[i], b[i])))
+  spec covered = range_list(0, a.size).sum(i => Int(max(a[i], b[i])))
+  claim if covered > 0 { result == shared * 100 / covered }
   claim if a == b { result == 100 }
 
   var both = 0, either = 0

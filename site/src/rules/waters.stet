@@ -76,6 +76,7 @@ pub fn turn(from: Bearing, to: Bearing) -> Int {
 pub fn along(from: Spot, to: Spot, progress: Progress) -> Spot {
   claim if progress == 0 { result == from }
   claim if progress == arrived { result == to }
+  claim min(from.range, to.range) <= result.range <= max(from.range, to.range)
   claim turn(from.bearing, result.bearing).abs() + turn(result.bearing, to.bearing).abs()
     == turn(from.bearing, to.bearing).abs()
 
