@@ -32,6 +32,7 @@ test "the boat sails from the guess to the true spot, and the skyline changes wi
   expect not is_at(tab, wrong) and not is_at(tab, puzzle.answer)
   wait(5s)
   expect is_at(tab, puzzle.answer) and shown_likeness(tab) == 100.0
+  expect hex(chart_color(tab, "#marks", wrong.point().x, wrong.point().y)) == "#f8f1e0"
   expect shows_view_from(tab, puzzle.island.terrain, puzzle.answer)
 
   tab.click("Sail it again")

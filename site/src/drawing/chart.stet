@@ -1,7 +1,7 @@
 // The survey chart: the sea, the rings of equal height and the summits. North is up.
 import browser
 import vectors { vec2 }
-import ../rules/contours { Ring, interval, rings_at }
+import ../rules/contours { Level, Ring, height_labels, interval, levels_of, rings_at }
 import ../rules/island { Island }
 import ../rules/terrain { Point }
 import ../rules/waters { direction, farthest, nearest }
@@ -14,6 +14,12 @@ const half_width = 3750.0
 
 // The sea ends here, at the compass ring.
 const rim = 3480.0
+
+// The water is paler where it's under this many meters deep.
+const shallows = 30
+
+// A height's label needs this many pixels between it and any other.
+const label_room = 26.0
 
 const sea_ink = "#2c5d6b"
 const ring_ink = "#6b3a1e"
@@ -33,13 +39,15 @@ pub fn draw_chart(sheet: Sheet, island: Island) {
   draw_sea(sheet)
   draw_compass(sheet)
   draw_scale(sheet)
-  trace_rings(sheet, rings_at(island.terrain, -30))
+  trace_rings(sheet, rings_at(island.terrain, -shallows))
   sheet.fill("#e9f1e6")
 
-  highest = island.summits.first()?.height else 0
-  levels = List.filled_by(highest.ceil_div(interval), i => rings_at(island.terrain, i * interval))
-  for i, rings in levels { draw_level(sheet, rings, i * interval) }
-  label_levels(sheet, island, levels)
+  levels = levels_of(island)
+  for level in levels { draw_level(sheet, level) }
+  for label in height_labels(island, levels, label_room / to_pixels(sheet, 1.0)) {
+    sheet.label(label.words, to_pixel(sheet, label.point), "italic 11px", color: ring_ink)
+  }
+
   for summit in island.summits {
     draw_badge(sheet, summit, to_pixel(sheet, summit.node.point()))
   }
@@ -94,24 +102,9 @@ fn trace_rings(sheet: Sheet, rings: [Ring]) {
 }
 
 // As on a hiker's map, every fifth ring is heavier.
-fn draw_level(sheet: Sheet, rings: [Ring], level: Int) {
-  trace_rings(sheet, rings)
-  sheet.fill(css(land_tint(F64(level))))
-  sheet.stroke(if level == 0 { ink } else { ring_ink }, if level % 500 == 0 { 1.5 } else { 0.7 })
-}
-
-// Writes each height once, wherever its rings are farthest from the other words.
-fn label_levels(sheet: Sheet, island: Island, levels: [List<Ring>]) {
-  var taken = island.summits.map(summit => to_pixel(sheet, summit.node.point()))
-  for i in reverse 1..levels.size {
-    pixels = levels[i].flat_map(ring => ring.points.map(point => to_pixel(sheet, point)))
-    at = pixels.max_by(pixel => room_at(pixel, taken)) else continue
-    if room_at(at, taken) < 26 { continue }
-    sheet.label("{i * interval}", at, "italic 11px", color: ring_ink)
-    taken.push(at)
-  }
-}
-
-fn room_at(pixel: Pixel, taken: [Pixel]) -> Int {
-  taken.map(other => (other - pixel).length().to_int_clamped()).min() else Int.max_value()
+fn draw_level(sheet: Sheet, level: Level) {
+  trace_rings(sheet, level.rings)
+  sheet.fill(css(land_tint(F64(level.height))))
+  color = if level.height == 0 { ink } else { ring_ink }
+  sheet.stroke(color, if level.height % (5 * interval) == 0 { 1.5 } else { 0.7 })
 }

@@ -1,4 +1,5 @@
 // Rings of equal height, traced through the grid by marching squares.
+import ./island { Island }
 import ./terrain { Node, Point, Terrain, reach }
 
 // The chart has a ring at every multiple of this many meters.
@@ -54,4 +55,34 @@ fn link_cell(edit links: Map<Crossing, Crossing>, terrain: Terrain, level: Int, 
 fn Crossing.point(self, terrain: Terrain, level: Int) -> Point {
   (top, bottom) = (terrain.height(@high), terrain.height(@low))
   @low.point().mix(@high.point(), F64(level - bottom) / F64(top - bottom))
+}
+
+pub data Level { height: Int, rings: List<Ring> }
+
+// The chart's rings, from the coast up.
+pub fn levels_of(island: Island) -> List<Level> {
+  highest = island.summits.first()?.height else 0
+  List.filled_by(highest.ceil_div(interval), i => {
+    Level { height: i * interval, rings: rings_at(island.terrain, i * interval) }
+  })
+}
+
+pub data HeightLabel { words: Text, point: Point }
+
+// Writes each height above the coast once, wherever its rings are farthest from the summits and the
+// other labels. A height is left out if that's under `least_room` meters.
+pub fn height_labels(island: Island, levels: [Level], least_room: F64) -> List<HeightLabel> {
+  var taken = island.summits.map(summit => summit.node.point()), labels = List<HeightLabel>()
+  for level in reverse levels {
+    point = level.rings.flat_map(ring => ring.points).max_by(it => room_at(it, taken)) else continue
+    if level.height == 0 or room_at(point, taken) < least_room { continue }
+    labels.push(HeightLabel { words: "{level.height}", point })
+    taken.push(point)
+  }
+
+  labels
+}
+
+fn room_at(point: Point, taken: [Point]) -> F64 {
+  taken.map(other => (other - point).length()).min() else F64.infinity()
 }

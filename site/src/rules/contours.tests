@@ -33,3 +33,10 @@ test "every ring is closed, and lies where the skylines find that height" {
     }
   }
 }
+
+test "each label gives the height of the ground under it, and none crowds a summit" {
+  island = island_of([Cone { height: 650.0 }])
+  labels = height_labels(island, levels_of(island), 200.0)
+  expect labels.map(label => label.words) == ["400", "300", "200", "100"]
+  expect labels.all(label => label.words == island.terrain.height_at(label.point).to_fixed(0))
+}
