@@ -1,14 +1,14 @@
 // Chooses where an island is sketched from, so that the sketch has only one answer.
 import ./island { Island }
-import ./skyline { likeness, skyline_from }
+import ./skyline { Rise, likeness, skyline_from }
 import ./terrain { Terrain }
 import ./waters { Spot }
 
 // Two spots are distant if they're at least this many meters apart.
-pub const distant = 1000
+const distant = 1000
 
 // Two skylines look nearly identical if they overlap by at least this percentage.
-pub const nearly_identical = 85
+const nearly_identical = 85
 
 // The game samples every fifth degree, at three distances from the island.
 pub const sampled_spots: List<Spot> =
@@ -37,16 +37,25 @@ pub fn Puzzle.choose(take island: Island, candidates: [Spot]) -> Puzzle? {
 
   survey = sampled_spots.map(spot => skyline_from(island.terrain, spot))
   for answer in candidates {
-    sketch = skyline_from(island.terrain, answer)
-    var is_ambiguous = false
-    for i, other in sampled_spots {
-      if answer.meters_to(other) >= distant and likeness(sketch, survey[i]) >= nearly_identical {
-        is_ambiguous = true
-      }
-    }
-
-    if not is_ambiguous { return Puzzle { island, answer } }
+    if not is_ambiguous(island.terrain, answer, survey) { return Puzzle { island, answer } }
   }
 
   none
+}
+
+// `survey` has the skyline from each sampled spot, so that those are traced only once.
+fn is_ambiguous(terrain: Terrain, spot: Spot, survey: [List<Rise>]) -> Bool {
+  proved require survey.size == sampled_spots.size
+  proved require every i, other in sampled_spots { survey[i] == skyline_from(terrain, other) }
+  claim result == has_distant_twin(terrain, spot)
+
+  sketch = skyline_from(terrain, spot)
+  var has_twin = false
+  for i, other in sampled_spots {
+    if spot.meters_to(other) >= distant and likeness(sketch, survey[i]) >= nearly_identical {
+      has_twin = true
+    }
+  }
+
+  has_twin
 }
