@@ -24,6 +24,7 @@ test "a link that names no voyage is ignored" {
 }
 
 test "a reload keeps the score, and doesn't give a look back" {
+  set_time_limit(2m)
   tab = start_voyage()
   guess(tab, just_off(puzzle_for(today, :first).answer))
   tab.reload()
