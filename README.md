@@ -56,8 +56,9 @@ when two silhouettes, laid over each other, share at least 85% of the area that 
 
 **The boat sails from the guess to the true spot.**
 - Proved: its course starts at one, ends at the other, takes the shorter way round, and stays 2.6 to
-  3.4 km from the middle. The grid is under water from 2.1 km out.
-- Only tested: that the page plays that course, and that the skyline follows the boat.
+  3.4 km from the middle. Every offshore node of the grid is under water.
+- Only tested: that "offshore" begins 2.1 km out, that the page plays that course, and that the
+  skyline follows the boat.
 
 **The scoring is fair.**
 - Proved: an island allows two looks, and one guess after at least one of them. Looking, guessing
