@@ -3,7 +3,7 @@ import ./rules/itinerary { puzzle_for }
 import ./rules/shapes { spot_at }
 import ./rules/waters { Spot }
 import ./steps {
-  badge_colors, caption, chart_color, guess, has_pin, hex, modeled_skyline, place_boat,
+  badge_colors, caption, chart_color, follow_link, guess, has_pin, hex, modeled_skyline, place_boat,
   shows_view_from, start_voyage, tally, today, wait_for_frame,
 }
 
@@ -109,4 +109,13 @@ test "a guess from the wrong side is told which summits changed places" {
   expect tab.has_text(css(".lesson"), "In the sketch, summit 1 is left of 2.")
   tab.type(slider, "1000")
   expect caption(tab)[1] == "Left to right: 1, 3, 2"
+}
+
+test "where the page says that summit 1 steams, the caption at the true spot has it showing" {
+  tab = follow_link(55)
+  expect tab.has_text(css(".orders"), "Summit 1 is still steaming")
+  guess(tab, spot_at(0))
+  tab.type(slider, "1000")
+  (showing, _) = caption(tab)[1].cut('(')
+  expect showing.contains("1")
 }

@@ -103,6 +103,12 @@ pub fn start_voyage() -> BrowserTab {
   tab
 }
 
+pub fn follow_link(number: Int) -> BrowserTab {
+  tab = open_game("/?voyage={number}")
+  tab.click("Sail voyage {number}")
+  tab
+}
+
 pub fn guess(tab: BrowserTab, spot: Spot) {
   tab.click("Take a look")
   place_boat(tab, spot)

@@ -1,3 +1,4 @@
+import ./sighting { sightings_from }
 import ./skyline { skyline_from }
 import ./waters { Spot }
 
@@ -32,4 +33,10 @@ test "no sampled spot a kilometer from a real answer shares 85% of its silhouett
       expect differing * 100 > whole * 15
     }
   }
+}
+
+test "a steaming island whose first fair spot hides summit 1 is sketched from another" {
+  (number, leg) = each((55, Leg.first), (131, Leg.first), (1, Leg.second))
+  puzzle = puzzle_for(u32(number), leg)
+  expect not sightings_from(puzzle.island, puzzle.answer)[0].is_hidden()
 }
