@@ -119,3 +119,16 @@ test "where the page says that summit 1 steams, the caption at the true spot has
   (showing, _) = caption(tab)[1].cut('(')
   expect showing.contains("1")
 }
+
+test "the plume rises from behind nearer ground, if the boat is steered there" {
+  tab = follow_link(55)
+  guess(tab, spot_at(0))
+  place_boat(tab, spot_at(130, range: 3300))
+  wait(2s)
+  expect caption(tab)[1] == "Left to right: 2, 3 (1 is hidden)"
+
+  // Summit 1 is 51% of the way across. The steam is bluer than the dawn sky.
+  width = tab.bounding_box(css("#sky")).width
+  blues = [0.51, 0.9].map(across => tab.color_at(css("#sky"), across * width, 0.19 * width).b)
+  expect blues[0] > blues[1] + 8
+}

@@ -2,6 +2,7 @@
 import random
 import ./eruption { erupt }
 import ./puzzle { Puzzle, sampled_spots }
+import ./sighting { sightings_from }
 
 pub type VoyageNumber = u32
 
@@ -23,6 +24,13 @@ claim Leg.all.size == leg_count
 pub fn Leg.number(self) -> Int { Int(self) + 1 }
 
 pub fn puzzle_for(number: VoyageNumber, leg: Leg) -> Puzzle {
+  // If summit 1 were hidden, its plume would seem to rise from the peak in front.
+  claim if leg.steams {
+    any seen in sightings_from(result.island, result.answer) {
+      seen.summit.number == 1 and not seen.is_hidden()
+    }
+  }
+
   var rng = random.stream(number, Int(leg))
 
   // An island that has no fair viewpoint is dropped, and another is raised.

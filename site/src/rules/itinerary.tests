@@ -1,4 +1,5 @@
-import ./sighting { sightings_from }
+import ./shapes { spot_at }
+import ./sighting { left_to_right }
 import ./skyline { skyline_from }
 import ./waters { Spot }
 
@@ -39,4 +40,33 @@ test "a steaming island whose first fair spot hides summit 1 is sketched from an
   (number, leg) = each((55, Leg.first), (131, Leg.first), (1, Leg.second))
   puzzle = puzzle_for(u32(number), leg)
   expect not sightings_from(puzzle.island, puzzle.answer)[0].is_hidden()
+}
+
+test "a cooled island may hide summit 1" {
+  puzzle = puzzle_for(16, :third)
+  expect puzzle.answer == spot_at(350, range: 3300)
+  expect left_to_right(sightings_from(puzzle.island, puzzle.answer)) == "2, 3, 4 (1 is hidden)"
+}
+
+fn heights_and_spot(number: VoyageNumber, leg: Leg) -> Text {
+  puzzle = puzzle_for(number, leg)
+  heights = puzzle.island.summits.map(summit => "{summit.height}").join(", ")
+  "{heights} from {puzzle.answer.bearing / 10}° at {puzzle.answer.range} m"
+}
+
+// People have shared links to these puzzles, so they mustn't change.
+test heights_and_spot {
+  1, :first    => "923, 729, 549 from 350° at 3300 m"
+  7, :first    => "902, 719, 502 from 65° at 2700 m"
+  7, :second   => "862, 763, 605, 541 from 120° at 3300 m"
+  7, :fourth   => "868, 752, 723, 605, 472 from 300° at 2700 m"
+  16, :first   => "902, 681, 509 from 210° at 2700 m"
+  16, :second  => "926, 780, 573, 505 from 80° at 2700 m"
+  17, :first   => "857, 729, 515 from 45° at 3000 m"
+  21, :second  => "862, 729, 603, 526 from 15° at 3000 m"
+  38, :first   => "872, 739, 542 from 215° at 3000 m"
+  55, :second  => "905, 746, 639, 477 from 90° at 3000 m"
+  55, :third   => "847, 781, 593, 498 from 150° at 2700 m"
+  55, :fifth   => "835, 770, 754, 608, 570, 447 from 265° at 2700 m"
+  131, :second => "895, 790, 581, 536 from 295° at 3300 m"
 }
