@@ -48,6 +48,12 @@ when two silhouettes, laid over each other, share at least 85% of the area that 
 - Only tested: tracing the skylines, measuring the distances, and that the samples cover the open
   water. If an island is refused, another is raised, and it isn't proved that this ends.
 
+**If an island steams, summit 1 can be seen in its sketch.** A cooled island may hide it. In practice
+or a reveal, the plume rises from behind any ground that hides summit 1.
+- Proved: on a leg that steams, summit 1 isn't hidden from the true spot, as the caption judges that.
+- Only tested: that judgment, where the plume is drawn, and that a sample of shared links still lead
+  to the same islands and spots.
+
 **Each summit keeps its number throughout the reveal.**
 - Proved: summits are numbered from the highest down, and from every spot, the list of sightings
   has every summit with that same number.

@@ -2,7 +2,7 @@
 import random
 import ./eruption { erupt }
 import ./puzzle { Puzzle, sampled_spots }
-import ./sighting { sightings_from }
+import ./sighting { shows_highest_summit, sightings_from }
 
 pub type VoyageNumber = u32
 
@@ -36,7 +36,13 @@ pub fn puzzle_for(number: VoyageNumber, leg: Leg) -> Puzzle {
   // An island that has no fair viewpoint is dropped, and another is raised.
   loop {
     island = erupt(edit rng, leg.cones)
-    candidates = rng.sample(sampled_spots, sampled_spots.size)
+
+    // Spots are only dropped after the shuffle, since shared links depend on its order.
+    var candidates = rng.sample(sampled_spots, sampled_spots.size)
+    if leg.steams {
+      candidates.retain(spot => shows_highest_summit(island, spot))
+    }
+
     if Puzzle.choose(island, candidates) is some(puzzle) { return puzzle }
   }
 }

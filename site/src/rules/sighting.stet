@@ -23,6 +23,10 @@ pub fn sightings_from(island: Island, spot: Spot) -> List<Sighting> {
   island.summits.map(summit => sight_of(island.terrain, spot, summit))
 }
 
+pub fn shows_highest_summit(island: Island, spot: Spot) -> Bool {
+  island.summits.first() is some(summit) and not sight_of(island.terrain, spot, summit).is_hidden()
+}
+
 fn sight_of(terrain: Terrain, spot: Spot, summit: Summit) -> Sighting {
   toward = summit.node.point() - spot.point()
   distance = toward.length()
