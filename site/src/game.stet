@@ -48,6 +48,9 @@ pub live stage: Stage = match @trip {
 pub live puzzle = puzzle_for(@island_id.voyage, @island_id.leg)
 pub live glimpse_length = F64(@island_id.leg.glimpse_seconds * 1000)
 
+// A saved guess keeps the spot that it was scored by, even if a newer page would choose another.
+pub live true_spot: Spot = if @stage is :revealed(fix) { fix.answer } else { @puzzle.answer }
+
 // Until the guess is in, the view mustn't follow the boat or number its summits.
 pub live is_exploring = @stage is :practice | :revealed(_)
 pub live eye: Spot? = if @is_exploring { @boat } else { @glimpse_left.map(_ => @puzzle.answer) }

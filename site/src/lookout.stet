@@ -22,7 +22,7 @@ var seconds = 0.0
 live weather = weather_at(game.island_id.leg.light)
 live is_glimpsing = game.glimpse_left is not none
 live fog = fog_thickness()
-live sketch = skyline_from(game.puzzle.island.terrain, game.puzzle.answer, columns: most_columns)
+live sketch = skyline_from(game.puzzle.island.terrain, game.true_spot, columns: most_columns)
 
 task stir_the_air {
   if is_motion_reduced() { return }

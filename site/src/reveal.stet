@@ -56,7 +56,7 @@ view WayOn() {
 
 fn likeness_from(spot: Spot) -> Int {
   terrain = game.puzzle.island.terrain
-  likeness(skyline_from(terrain, spot), skyline_from(terrain, game.puzzle.answer))
+  likeness(skyline_from(terrain, spot), skyline_from(terrain, game.true_spot))
 }
 
 view Passage() {

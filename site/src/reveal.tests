@@ -3,8 +3,8 @@ import ./rules/itinerary { puzzle_for }
 import ./rules/shapes { spot_at }
 import ./rules/waters { Spot }
 import ./steps {
-  badge_colors, caption, chart_color, follow_link, guess, has_pin, hex, modeled_skyline, place_boat,
-  shows_view_from, start_voyage, tally, today, wait_for_frame,
+  badge_colors, caption, chart_color, follow_link, guess, has_pin, hex, modeled_skyline, open_game,
+  place_boat, shows_view_from, start_voyage, tally, today, wait_for_frame,
 }
 
 with test_tabs
@@ -131,4 +131,18 @@ test "the plume rises from behind nearer ground, if the boat is steered there" {
   width = tab.bounding_box(css("#sky")).width
   blues = [0.51, 0.9].map(across => tab.color_at(css("#sky"), across * width, 0.19 * width).b)
   expect blues[0] > blues[1] + 8
+}
+
+test "a saved guess is revealed against the spot that it was scored by, even if that has moved" {
+  tab = open_game("/?voyage=55")
+  fix = `{"guess":{"bearing":0,"range":3000},"answer":{"bearing":1300,"range":3300},"looks":1}`
+  tab.store(
+    :tab,
+    "voyage",
+    `{"trip":{"number":55,"looks":1,"is_revealed":true,"log":[` + fix + `]}}`,
+  )
+  tab.reload()
+  tab.type(slider, "1000")
+  expect is_at(tab, spot_at(130, range: 3300))
+  expect shown_likeness(tab) == 100.0
 }
