@@ -3,8 +3,8 @@ import ./rules/itinerary { puzzle_for }
 import ./rules/shapes { spot_at }
 import ./rules/waters { Spot }
 import ./steps {
-  badge_colors, caption, chart_color, follow_link, guess, has_pin, hex, modeled_skyline, open_game,
-  place_boat, shows_view_from, start_voyage, tally, today, wait_for_frame,
+  badge_colors, caption, chart_color, follow_link, guess, has_pin, heading, hex, modeled_skyline,
+  open_game, place_boat, shows_view_from, start_voyage, tally, today, wait_for_frame,
 }
 
 with test_tabs
@@ -145,4 +145,12 @@ test "a saved guess is revealed against the spot that it was scored by, even if 
   tab.type(slider, "1000")
   expect is_at(tab, spot_at(130, range: 3300))
   expect shown_likeness(tab) == 100.0
+}
+
+test "a guess from where a summit looks much lower is told so" {
+  tab = follow_link(38)
+  guess(tab, spot_at(100))
+  expect heading(tab) == "Off course. 5,060 m off, for 0 points"
+  expect tab.texts(css(".lesson"))
+    == ["Summit 2 looks taller in the sketch than from your guess, so the sailor was nearer to it."]
 }

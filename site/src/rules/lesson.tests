@@ -1,3 +1,4 @@
+import ./itinerary { VoyageNumber, puzzle_for }
 import ./shapes { Cone, island_of, spot_at, twin_peaks }
 import ./waters { Spot }
 
@@ -31,4 +32,53 @@ test "with the order right, the clue is the gap" {
 test "with one summit, only the slopes are left" {
   fix = Fix { guess: spot_at(0), answer: spot_at(90), looks: 1 }
   expect lesson_for(island_of([Cone { height: 500.0 }]), fix).contains("the slopes")
+}
+
+fn first_island_lesson(number: VoyageNumber, degrees: Int) -> (Int, Text) {
+  puzzle = puzzle_for(number, :first)
+  fix = Fix { guess: spot_at(degrees), answer: puzzle.answer, looks: 1 }
+  (fix.meters_off(), lesson_for(puzzle.island, fix))
+}
+
+test "with nothing plainer, the clue is the summit whose look changes most" {
+  expect first_island_lesson(38, 100)
+    == (
+      5060,
+      "Summit 2 looks taller in the sketch than from your guess, so the sailor was nearer to it.",
+    )
+  expect first_island_lesson(1, 270)
+    == (
+      4060,
+      "Summit 1 looks lower in the sketch than from your guess, so the sailor was farther from it.",
+    )
+}
+
+test "summits that look alike from both spots still stand much the same" {
+  expect first_island_lesson(17, 40)
+    == (
+      260,
+      "The summits stand much the same from both spots, so the clue was in the slopes below them.",
+    )
+}
+
+test "a summit that looks exactly 1.1 times as tall is named, and one just under isn't" {
+  island = island_of([Cone { height: 500.0 }])
+  for degrees in 90..=270 {
+    fix = Fix { guess: spot_at(degrees, range: 3300), answer: spot_at(0), looks: 1 }
+    expect lesson_for(island, fix).starts_with("Summit 1 looks taller")
+    nearer = Fix { ..fix, guess: spot_at(degrees, range: 3299) }
+    expect lesson_for(island, nearer).contains("much the same")
+  }
+}
+
+test "if two summits' looks change equally, the lower number is named" {
+  // The two spots mirror each other, so the peaks trade distances.
+  island = twin_peaks()
+  for aside in 20..=50 {
+    (east, west) = (spot_at(180 - aside), spot_at(180 + aside))
+    from_east = Fix { guess: east, answer: west, looks: 1 }
+    from_west = Fix { guess: west, answer: east, looks: 1 }
+    expect lesson_for(island, from_east).starts_with("Summit 1 looks taller")
+    expect lesson_for(island, from_west).starts_with("Summit 1 looks lower")
+  }
 }
