@@ -1,5 +1,8 @@
+import random
+import ./eruption { erupt }
 import ./itinerary { VoyageNumber, puzzle_for }
 import ./shapes { Cone, island_of, spot_at, twin_peaks }
+import ./truths { true_clues }
 import ./waters { Spot }
 
 fn lesson(guess: Spot, answer: Spot) -> Text {
@@ -81,4 +84,23 @@ test "if two summits' looks change equally, the lower number is named" {
     expect lesson_for(island, from_east).starts_with("Summit 1 looks taller")
     expect lesson_for(island, from_west).starts_with("Summit 1 looks lower")
   }
+}
+
+test "whatever a clue says is true of the two views" {
+  set_time_limit(2m)
+  seed = each(0..8)
+  var rng = random.new(seed)
+  island = erupt(edit rng, 3 + seed % 4)
+  var untrue = List<(Text, Fix)>()
+  for round in 0..600 {
+    // Every other guess is within 10°, where the clues are subtler.
+    spread = if round % 2 == 0 { 100 } else { 1800 }
+    answer = Spot { bearing: rng.below(3600), range: 2600 + rng.below(801) }
+    bearing = (answer.bearing + rng.below(2 * spread) - spread).floor_mod(3600)
+    fix = Fix { guess: Spot { bearing, range: 2600 + rng.below(801) }, answer, looks: 1 }
+    clue = lesson_for(island, fix)
+    if not true_clues(island, fix).any(it => clue.starts_with(it)) { untrue.push((clue, fix)) }
+  }
+
+  expect untrue == []
 }

@@ -1,0 +1,92 @@
+// A plain model of what can truly be said of two views, whichever clue the game prefers.
+import ./island { Island, Summit }
+import ./sighting { sightings_from }
+import ./skyline { skyline_from }
+import ./voyage { Fix }
+import ./waters { Spot }
+
+// A gap between two summits can't be noticed under this many degrees, a hundredth of the view.
+const slight = 1.1
+
+// `aside` is in degrees to the right of straight ahead.
+data Look { aside: F64, tallness: F64, shows: Bool }
+
+fn looks_from(island: Island, spot: Spot) -> List<Look> {
+  sightings_from(island, spot).map(seen => look_at(seen.summit, spot, not seen.is_hidden()))
+}
+
+fn look_at(summit: Summit, spot: Spot, shows: Bool) -> Look {
+  toward = summit.node.point() - spot.point()
+  turned = toward.x.atan2(toward.y).to_degrees() - F64(spot.bearing) / 10.0
+  tallness = F64(summit.height) / toward.length()
+  Look { aside: turned.floor_mod(360.0) - 180.0, tallness, shows }
+}
+
+// How each clue that's true would begin.
+pub fn true_clues(island: Island, fix: Fix) -> List<Text> {
+  (sketch, guess) = (looks_from(island, fix.answer), looks_from(island, fix.guess))
+  var clues = List<Text>()
+  for i in 0..sketch.size {
+    clues += of_one_summit(i + 1, sketch[i], guess[i])
+    for j in 0..sketch.size {
+      if not [sketch[i], sketch[j], guess[i], guess[j]].all(look => look.shows) { continue }
+      clues += of_two_summits(
+        i + 1,
+        j + 1,
+        sketch[j].aside - sketch[i].aside,
+        guess[j].aside - guess[i].aside,
+      )
+    }
+  }
+
+  if clues.is_empty() {
+    clues.push("The summits stand much the same from both spots")
+  }
+
+  if fix.meters_off() <= 150 { clues.push("You read the rings like a surveyor.") }
+  clues + of_the_size(island, fix)
+}
+
+fn of_one_summit(number: Int, sketch: Look, guess: Look) -> List<Text> {
+  than = "in the sketch than from your guess, so the sailor was"
+  match (sketch.shows, guess.shows) {
+    (false, true) => ["In the sketch, nearer ground hides summit {number}."]
+    (true, false) => ["Summit {number} can be seen in the sketch."]
+    (true, true) if sketch.tallness >= 1.1 * guess.tallness => [
+      "Summit {number} looks taller {than} nearer",
+    ]
+    (true, true) if guess.tallness >= 1.1 * sketch.tallness => [
+      "Summit {number} looks lower {than} farther",
+    ]
+    else => []
+  }
+}
+
+// Each gap is how many degrees summit b is to the right of summit a.
+fn of_two_summits(a: Int, b: Int, sketched_gap: F64, guessed_gap: F64) -> List<Text> {
+  var clues = List<Text>()
+  if sketched_gap > slight and guessed_gap < -slight {
+    clues.push("In the sketch, summit {a} is left of {b}. From your guess it's on the right")
+  }
+
+  wider = sketched_gap.abs() - guessed_gap.abs()
+  if wider > slight {
+    clues.push("Summits {a} and {b} are farther apart in the sketch")
+  }
+
+  if wider < -slight {
+    clues.push("Summits {a} and {b} are closer together in the sketch")
+  }
+
+  clues
+}
+
+fn of_the_size(island: Island, fix: Fix) -> List<Text> {
+  // The right side is within 15° of the true bearing.
+  if 150 < (fix.guess.bearing - fix.answer.bearing).abs() < 3450 { return [] }
+  areas =
+    [fix.answer, fix.guess].map(spot => skyline_from(island.terrain, spot).sum(rise => Int(rise)))
+  size = if areas[0] > areas[1] { "looms larger" } else { "is smaller" }
+  place = if fix.answer.range < fix.guess.range { "closer in" } else { "farther out" }
+  ["You had the right side, but the island {size} in the sketch, so the sailor was {place}."]
+}
