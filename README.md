@@ -66,12 +66,19 @@ or a reveal, the plume rises from behind any ground that hides summit 1.
 - Only tested: that "offshore" begins 2.1 km out, that the page plays that course, and that the
   skyline follows the boat.
 
+**Whatever a clue says is true of the two views.** The clue is the first of these that applies: the
+island's size, two summits' order, a hidden summit, a gap between summits, and how tall a summit
+looks, which is its height over its distance. The last names the summit, of those that show in both
+views, whose look changes by the greatest ratio, if that's 1.1 or more. A tie goes to the lower
+number. Failing all those, the summits "stand much the same".
+- Only tested: by examples, and against a separate, plain model for 4,800 pairs of spots.
+
 **The scoring is fair.**
 - Proved: an island allows two looks, and one guess after at least one of them. Looking, guessing
   and sailing on never change an earlier guess. An island scores from 0 to 100, and neither a
   smaller miss nor fewer looks ever scores less.
-- Only tested: the exact points and totals, the glimpse's length, the clues, links and reloads, and
-  that placing the boat gives nothing away.
+- Only tested: the exact points and totals, the glimpse's length, links and reloads, and that
+  placing the boat gives nothing away.
 
 ## Stet's parts
 

@@ -6,6 +6,9 @@ import ./voyage { Fix, bullseye }
 // A gap between summits, or a change in one, is too small to notice under this share of the view.
 const noticeable = 0.01
 
+// A summit looks plainly taller from one spot if it looks at least this many times as tall.
+const plainly_taller = 1.1
+
 // A summit, as it's seen in the sketch and from the guess.
 data Compared { number: Int, sketched: Sighting, guessed: Sighting }
 
@@ -22,16 +25,17 @@ pub fn lesson_for(island: Island, fix: Fix) -> Text {
     Compared { number, sketched, guessed: from_guess[number - 1] }
   })
 
-  pairs = pairs_of(summits)
+  shown = summits.filter(it => not it.sketched.is_hidden() and not it.guessed.is_hidden())
+  pairs = pairs_of(shown)
   range_clue(fix)
     else order_clue(pairs)
     else hiding_clue(summits)
     else gap_clue(pairs)
+    else height_clue(shown)
     else "The summits stand much the same from both spots, so the clue was in the slopes below them."
 }
 
-fn pairs_of(summits: [Compared]) -> List<Pair> {
-  shown = summits.filter(it => not it.sketched.is_hidden() and not it.guessed.is_hidden())
+fn pairs_of(shown: [Compared]) -> List<Pair> {
   var pairs = List<Pair>()
   for left in shown {
     for right in shown {
@@ -81,4 +85,21 @@ fn gap_clue(pairs: [Pair]) -> Text? {
   how = if pair.widening() > 0.0 { "farther apart" } else { "closer together" }
   "Summits {pair.left} and {pair.right} are {how} in the sketch than from your guess. "
     + "A gap closes as you near the line through them."
+}
+
+// The taller of a summit's two looks, over the lower. It's rounded to nine places, so that a
+// float's last digits can't break a tie, or put an exact 1.1 under the limit.
+fn Compared.height_ratio(self) -> F64 {
+  ratio = max(@sketched.rise, @guessed.rise) / min(@sketched.rise, @guessed.rise)
+  (ratio * 1e9).round() / 1e9
+}
+
+// The summits are in order of their numbers, so a tie goes to the lower one.
+fn height_clue(shown: [Compared]) -> Text? {
+  summit = try shown.max_by(it => it.height_ratio())
+  if summit.height_ratio() < plainly_taller { return none }
+  is_taller = summit.sketched.rise > summit.guessed.rise
+  (how, place) = if is_taller { ("taller", "nearer to") } else { ("lower", "farther from") }
+  "Summit {summit.number} looks {how} in the sketch than from your guess, "
+    + "so the sailor was {place} it."
 }
