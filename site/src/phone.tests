@@ -1,0 +1,63 @@
+// What a player can see of the reveal on a small screen.
+import json
+import test_tabs { BrowserTab, css }
+import ./rules/itinerary { Leg, VoyageNumber }
+import ./rules/shapes { spot_at }
+import ./rules/voyage { Voyage }
+import ./steps { caption, follow_link, guess, open_game, wait_for_frame }
+
+with test_tabs
+
+// A voyage that has come to its last island, which has the most summits.
+fn at_last_island(number: VoyageNumber) -> Voyage {
+  var trip = Voyage(number)
+  while trip.leg() != Leg.fifth {
+    expect trip.look() and trip.anchor(spot_at(0), spot_at(0)) and trip.sail_on()
+  }
+
+  trip
+}
+
+fn resume(trip: Voyage) -> BrowserTab {
+  tab = open_game("/?voyage={trip.number}")
+  tab.store(:tab, "voyage", `{"trip":` + json.encode(trip) + `}`)
+  tab.reload()
+  tab.set_frame_rate(4)
+  tab
+}
+
+// Whether all of something is between the top of the screen and the buttons.
+fn is_in_sight(tab: BrowserTab, selector: Str) -> Bool {
+  box = tab.bounding_box(css(selector))
+  box.y >= 0.0 and box.y + box.height <= tab.bounding_box(css(".orders > .row")).y
+}
+
+fn expect_whole_reveal(tab: BrowserTab) {
+  parts = [".lookout", ".chart", ".orders h2", ".lesson"]
+  expect parts.filter(part => not is_in_sight(tab, part)) == []
+  boxes = parts.map(part => tab.bounding_box(css(part)))
+  for i in 1..boxes.size { expect not boxes[i - 1].overlaps(boxes[i]) }
+  for box in boxes + tab.bounding_boxes(css(".orders > .row > button")) {
+    expect box.x >= 0.0 and box.x + box.width <= 390.0 and box.y + box.height <= 800.0
+  }
+}
+
+test "at 390 by 800, a clue is in sight with the result, the view, the chart and the buttons" {
+  tab = follow_link(4242)
+  tab.resize(390, 800)
+  guess(tab, spot_at(180))
+  wait_for_frame()
+  expect tab.has_text(css(".lesson"), "Summits 2 and 1 are farther apart in the sketch")
+  expect_whole_reveal(tab)
+  tab.type(css(".passage input"), "1000")
+  expect caption(tab)[0] == "From the west (280°), 3.0 km out"
+}
+
+test "at 390 by 800, a long clue is in sight too, on an island of six summits" {
+  tab = resume(at_last_island(7))
+  tab.resize(390, 800)
+  guess(tab, spot_at(100))
+  wait_for_frame()
+  expect tab.has_text(css(".lesson"), "In the sketch, summit 3 is left of 1.")
+  expect_whole_reveal(tab)
+}
