@@ -1,9 +1,10 @@
 // What a player can see of the reveal on a small screen.
 import json
 import test_tabs { BrowserTab, css }
-import ./rules/itinerary { Leg, VoyageNumber }
+import ./rules/itinerary { Leg, VoyageNumber, puzzle_for }
+import ./rules/lesson { lesson_for }
 import ./rules/shapes { spot_at }
-import ./rules/voyage { Voyage }
+import ./rules/voyage { Fix, Voyage }
 import ./steps { caption, follow_link, guess, open_game, wait_for_frame }
 
 with test_tabs
@@ -60,4 +61,59 @@ test "at 390 by 800, a long clue is in sight too, on an island of six summits" {
   wait_for_frame()
   expect tab.has_text(css(".lesson"), "In the sketch, summit 3 is left of 1.")
   expect_whole_reveal(tab)
+}
+
+// Tries guesses all round an island, and keeps one for each length of clue that they get.
+fn varied_fixes(number: VoyageNumber) -> List<Fix> {
+  puzzle = puzzle_for(number, :fifth)
+  var fixes = Map<Int, Fix>()
+  for degrees in 0..360 by 2 {
+    for range in 2600..=3400 by 100 {
+      fix = Fix { guess: spot_at(degrees, range: range), answer: puzzle.answer, looks: 2 }
+      fixes[lesson_for(puzzle.island, fix).size] = fix
+    }
+  }
+
+  fixes.values()
+}
+
+test "at 390 by 800, clues of every length fit under a result that counts a second look" {
+  set_time_limit(3m)
+  fixes = varied_fixes(7)
+  expect fixes.size == 6
+  for fix in fixes {
+    var trip = at_last_island(7)
+    expect trip.look() and trip.look() and trip.anchor(fix.guess, fix.answer)
+    tab = resume(trip)
+    tab.resize(390, 800)
+    wait_for_frame()
+    expect_whole_reveal(tab)
+    tab.close()
+  }
+}
+
+test "on any narrow screen, the page says that there's more to read just when there is" {
+  set_time_limit(3m)
+  tab = resume(at_last_island(7))
+  guess(tab, spot_at(100))
+  tab.type(css(".passage input"), "1000")
+  for (width, height) in [
+    (390, 780), (390, 720), (390, 664), (360, 600), (320, 480), (568, 320), (768, 1024),
+    (390, 1100),
+  ] {
+    tab.resize(width, height)
+    tab.scroll_by(css(".orders > .row"), 0.0, -2000.0)
+    wait_for_frame()
+    expect not tab.overflows_horizontally(css("html"))
+    has_more = not is_in_sight(tab, ".lesson") or not is_in_sight(tab, ".likeness")
+    expect tab.is_visible("More to read") == has_more
+    if not has_more { continue }
+
+    sign = tab.bounding_box("More to read")
+    expect sign.y >= 0.0 and sign.y + sign.height <= F64(height)
+    tab.click("More to read")
+    wait_for_frame()
+    expect is_in_sight(tab, ".lesson") and is_in_sight(tab, ".likeness")
+    expect not tab.is_visible("More to read")
+  }
 }
