@@ -26,6 +26,10 @@ Today's voyage is the same for everyone on that date, and a voyage's address lea
 same islands. A reload keeps your score and the looks that you've used, but not a boat that hasn't
 anchored. Closing the tab forgets them. A glimpse pauses while the tab is hidden.
 
+On a narrow screen, the chart shrinks in a reveal to make room for the result and the whole clue. At
+390 by 800, those are in sight with the view, the chart and the buttons. While any of a reveal's words
+are under the buttons or below them, a "More to read" button shows, and scrolls to them.
+
 The view always faces the middle of the island, spans 110°, and stretches heights by about a third.
 The light is always from the left, so it doesn't give the bearing away.
 

@@ -123,9 +123,10 @@ main .row > button:not(.primary, .ghost) {
 .orders > .row { margin-top: 0.2rem }
 .orders > .row > button { min-height: 2.75rem; padding-inline: 1rem }
 
+.comparison { display: grid; gap: 0.7rem }
 .passage { display: flex; align-items: center; gap: 0.7rem; font-size: 0.9rem; white-space: nowrap }
 .passage input { flex: 1; min-width: 0 }
-.likeness { color: var(--faint-ink); font-size: 0.9rem; font-variant-numeric: tabular-nums }
+.likeness { margin: 0; color: var(--faint-ink); font-size: 0.9rem; font-variant-numeric: tabular-nums }
 .red-ink { color: var(--sketch); text-decoration: underline dashed; text-underline-offset: 0.25em }
 
 /* Dialogs */
@@ -164,4 +165,53 @@ dialog h2 { font-size: 1.5rem; outline: none }
   }
 
   .orders > .row > button { padding-inline: 0.6rem; font-size: 0.85rem }
+
+  /* In a reveal, the chart takes just the height that the result and the clue leave free. */
+  main.revealing {
+    --buttons-height: 5rem;
+    --summits-width: 4.2rem;
+    --chart-size: calc(min(100vw - 1.6rem, 32rem) - var(--summits-width));
+    grid-template-rows: auto auto minmax(15rem, var(--chart-size)) auto;
+    align-content: start;
+    height: 100svh;
+    padding-bottom: var(--buttons-height);
+  }
+
+  .revealing .chart-table {
+    container-type: size;
+    display: flex;
+    justify-content: center;
+    align-items: center;
+  }
+
+  .revealing .chart { width: min(100cqh, 100cqw - var(--summits-width)) }
+
+  .revealing .summits {
+    flex-direction: column;
+    width: var(--summits-width);
+    padding-left: 0.4rem;
+    white-space: nowrap;
+  }
+
+  .revealing .orders { position: relative; gap: 0.2rem }
+  .lesson { font-size: 0.95rem; line-height: 1.3 }
+
+  /* The rest hangs below that first screenful, with room to scroll clear of the buttons. */
+  .comparison { position: absolute; inset: 100% 0 auto; padding-top: 0.7rem }
+
+  .comparison::after {
+    content: "";
+    position: absolute;
+    inset: 100% 0 auto;
+    height: var(--buttons-height);
+  }
+
+  .orders > .row > button.more {
+    position: absolute;
+    inset: -1.1rem 0.5rem auto auto;
+    height: 1.5rem;
+    min-height: 0;
+    padding-block: 0;
+    border-radius: 1rem;
+  }
 }

@@ -14,7 +14,7 @@ import ./rules/itinerary { leg_count }
 const config = site.Config { base: "./" }
 
 view Page() {
-  <main class="light">
+  <main class="light" class.revealing={game.stage is :revealed(_)}>
     <Masthead/>
     <Lookout/>
     <ChartTable/>

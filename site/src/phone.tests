@@ -5,7 +5,7 @@ import ./rules/itinerary { Leg, VoyageNumber, puzzle_for }
 import ./rules/lesson { lesson_for }
 import ./rules/shapes { spot_at }
 import ./rules/voyage { Fix, Voyage }
-import ./steps { caption, follow_link, guess, open_game, wait_for_frame }
+import ./steps { caption, follow_link, guess, open_game, place_boat, wait_for_frame }
 
 with test_tabs
 
@@ -38,7 +38,9 @@ fn expect_whole_reveal(tab: BrowserTab) {
   expect parts.filter(part => not is_in_sight(tab, part)) == []
   boxes = parts.map(part => tab.bounding_box(css(part)))
   for i in 1..boxes.size { expect not boxes[i - 1].overlaps(boxes[i]) }
-  for box in boxes + tab.bounding_boxes(css(".orders > .row > button")) {
+  buttons = tab.bounding_boxes(css(".orders > .row > button"))
+  expect not boxes.any(box => buttons.any(button => button.overlaps(box)))
+  for box in boxes + buttons {
     expect box.x >= 0.0 and box.x + box.width <= 390.0 and box.y + box.height <= 800.0
   }
 }
@@ -60,6 +62,18 @@ test "at 390 by 800, a long clue is in sight too, on an island of six summits" {
   guess(tab, spot_at(100))
   wait_for_frame()
   expect tab.has_text(css(".lesson"), "In the sketch, summit 3 is left of 1.")
+  expect_whole_reveal(tab)
+}
+
+test "at 390 by 800, the reveal is in sight even if the player had scrolled before anchoring" {
+  tab = follow_link(4242)
+  tab.resize(390, 800)
+  tab.click("Take a look")
+  place_boat(tab, spot_at(100))
+  tab.scroll_by(css(".chart"), 0.0, 2000.0)
+  expect not is_in_sight(tab, ".lookout")
+  tab.click("Drop anchor")
+  wait_for_frame()
   expect_whole_reveal(tab)
 }
 
@@ -116,4 +130,13 @@ test "on any narrow screen, the page says that there's more to read just when th
     expect is_in_sight(tab, ".lesson") and is_in_sight(tab, ".likeness")
     expect not tab.is_visible("More to read")
   }
+}
+
+test "a short wide screen has its buttons after the words, so it needs no sign" {
+  tab = follow_link(4242)
+  tab.resize(1000, 400)
+  guess(tab, spot_at(0))
+  wait_for_frame()
+  expect tab.bounding_box(css(".likeness")).y < tab.bounding_box("Next island").y
+  expect not tab.is_visible("More to read")
 }

@@ -1,4 +1,5 @@
 // What the player is told once their guess is in.
+import browser
 import icons { Icon }
 import ./game
 import ./logbook { Logbook }
@@ -17,15 +18,31 @@ fn verdict(meters_off: Int) -> Str {
 }
 
 pub view Reveal(fix: Fix) {
+  var has_more_to_read = false
+
+  fn watch_the_fold(buttons: HTMLDivElement) {
+    loop {
+      _ = await Window.next_frame()
+      ending = document.get_element_by_id("comparison") else panic("a reveal has a comparison")
+      @has_more_to_read = ending.get_bounding_client_rect().bottom > buttons.get_bounding_client_rect().top
+    }
+  }
+
   // The heading takes the focus, and not the button, so a second Enter can't skip the reveal.
-  <h2 tabindex="-1" autofocus>
+  <h2 id="result" tabindex="-1" autofocus>
     "{verdict(fix.meters_off())} {fix.meters_off().with_commas()} m off, "
     "for {fix.points().with_noun("point", "points")}"
     if fix.looks == most_looks { <small>" with −{second_look_cost} for looking again"</small> }
   </h2>
   <p class="lesson">{lesson_for(game.puzzle.island, fix)}</p>
-  <Passage/>
-  <div class="row">
+  <div id="comparison" class="comparison"><Passage/></div>
+  // On a narrow screen, the buttons stay at the bottom, and can cover the words.
+  <div class="row" on.mount={await watch_the_fold(element)}>
+    if @has_more_to_read {
+      <button class="more" on.click={Window.scroll_to("result")}>
+        "More to read"<Icon name={icons.arrow_down}/>
+      </button>
+    }
     <WayOn/>
     <button on.click={game.sail_the_passage()}>
       <Icon name={icons.rotate_ccw}/>"Sail it again"

@@ -87,9 +87,12 @@ fn draw_scale(sheet: Sheet) {
   right = left + vec2(to_pixels(sheet, 1000.0), 0.0)
   up = vec2(0.0, -5.0)
   sheet.line([left + up, left, right, right + up], ink, 1.2)
-  sheet.label("1 km", left.mix(right, 0.5) + up * 2.0, "italic 13px")
+
+  // On a small chart, the words shrink to stay clear of the compass ring.
+  style = "italic {min(sheet.width / 23.0, 13.0).round()}px"
+  sheet.label("1 km", left.mix(right, 0.5) + up * 2.0, style)
   sheet.pen.text_align = :right
-  sheet.label("Rings every {interval} m", vec2(sheet.width - 4.0, left.y - 3.0), "italic 13px")
+  sheet.label("Rings every {interval} m", vec2(sheet.width - 4.0, left.y - 3.0), style)
   sheet.pen.text_align = :center
 }
 
