@@ -74,7 +74,8 @@ or a reveal, the plume rises from behind any ground that hides summit 1.
 island's size, two summits' order, a hidden summit, a gap between summits, and how tall a summit
 looks, which is its height over its distance. The last names the summit, of those that show in both
 views, whose look changes by the greatest ratio, if that's 1.1 or more. A tie goes to the lower
-number. Failing all those, the summits "stand much the same".
+number. Failing all those, the summits "stand much the same". That allows for two that are nearly in
+line to trade places, and for all of them to shift across the view together.
 - Only tested: by examples, and against a separate, plain model for 4,800 pairs of spots.
 
 **The scoring is fair.**
