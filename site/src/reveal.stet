@@ -24,7 +24,8 @@ pub view Reveal(fix: Fix) {
     loop {
       _ = await Window.next_frame()
       ending = document.get_element_by_id("comparison") else panic("a reveal has a comparison")
-      @has_more_to_read = ending.get_bounding_client_rect().bottom > buttons.get_bounding_client_rect().top
+      fold = buttons.get_bounding_client_rect().top
+      @has_more_to_read = ending.get_bounding_client_rect().bottom > fold
     }
   }
 
@@ -36,6 +37,7 @@ pub view Reveal(fix: Fix) {
   </h2>
   <p class="lesson">{lesson_for(game.puzzle.island, fix)}</p>
   <div id="comparison" class="comparison"><Passage/></div>
+
   // On a narrow screen, the buttons stay at the bottom, and can cover the words.
   <div class="row" on.mount={await watch_the_fold(element)}>
     if @has_more_to_read {
