@@ -18,6 +18,16 @@ pub fn points_for(meters_off: Size, looks: Looks) -> Int {
   claim 0 <= result <= full_points
   claim (result == full_points) == (meters_off <= bullseye and looks < most_looks)
 
+  // The figures are written out, so that a slip in a constant can't change the claim too. Each 25 m
+  // beyond 150, or part of 25, costs a point.
+  spec best = if looks == 2 { 85 } else { 100 }
+  claim if meters_off <= 150 { result == best }
+  claim every lost in 1..=100 {
+    if 150 + 25 * (lost - 1) < meters_off <= 150 + 25 * lost { result == max(best - lost, 0) }
+  }
+
+  claim if meters_off > 2650 { result == 0 }
+
   lost = max(meters_off - bullseye, 0).ceil_div(meters_a_point)
   cost = if looks == most_looks { second_look_cost } else { 0 }
   max(full_points - lost - cost, 0)
@@ -34,7 +44,11 @@ pub Fix is Json
 
 pub fn Fix.meters_off(self) -> Size { @guess.meters_to(@answer) }
 
-pub fn Fix.points(self) -> Int { points_for(@meters_off(), @looks) }
+pub fn Fix.points(self) -> Int {
+  claim result == points_for(@guess.meters_to(@answer), @looks)
+
+  points_for(@meters_off(), @looks)
+}
 
 // `looks` counts the glimpses of the current island. While `is_revealed`, that island is the last
 // one in the log, and otherwise it's the one after.
@@ -56,7 +70,12 @@ pub fn Voyage.leg(self) -> Leg {
 
 pub fn Voyage.is_over(self) -> Bool { @log.size == leg_count }
 
-pub fn Voyage.total(self) -> Int { @log.sum(fix => fix.points()) }
+pub fn Voyage.total(self) -> Int {
+  claim result == @log.sum(fix => fix.points())
+  claim 0 <= result <= 100 * @log.size
+
+  @log.sum(fix => fix.points())
+}
 
 pub fn Voyage.is_guessing(self) -> Bool { @looks > 0 and not @is_revealed }
 
