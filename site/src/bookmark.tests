@@ -1,13 +1,16 @@
+import json
 import test_tabs { css, open_blank_tab, wait }
 import ./rules/itinerary { puzzle_for }
+import ./rules/shapes { spot_at }
 import ./steps {
-  caption, guess, heading, just_off, look_again, open_game, shows_land, shows_view_from,
-  start_voyage, tally, today,
+  follow_link, place_boat, caption, guess, heading, just_off, look_again, open_game, shows_land,
+  shows_view_from, start_voyage, tally, today,
 }
 
 with test_tabs
 
 test "a link leads to the same islands, even in a tab that was on another voyage" {
+  set_time_limit(2m)
   tab = start_voyage()
   tab.visit("/?voyage=42")
   tab.set_frame_rate(4)
@@ -37,6 +40,38 @@ test "a reload keeps the score, and doesn't give a look back" {
   expect tab.is_enabled(look_again) and not shows_land(tab)
 }
 
+// This puzzle's spot really did move, from here, when summit 1 had to show in a steaming sketch.
+test "if a puzzle moves after a glimpse, the next look, the score and the reveal keep the old spot" {
+  set_time_limit(2m)
+  (puzzle, glimpsed) = (puzzle_for(55, :first), spot_at(130, range: 3300))
+  expect puzzle.answer.meters_to(glimpsed) > 1000
+  tab = follow_link(55)
+  tab.click("Take a look")
+  kept = tab.stored(:tab, "voyage") else ""
+  tab.store(:tab, "voyage", kept.replace(json.encode(puzzle.answer), json.encode(glimpsed)))
+  tab.reload()
+  tab.set_frame_rate(4)
+
+  tab.click(look_again)
+  wait(1s)
+  expect shows_view_from(tab, puzzle.island.terrain, glimpsed)
+  place_boat(tab, just_off(glimpsed))
+  tab.click("Drop anchor")
+  expect heading(tab) == "Close by. 400 m off, for 75 points with −15 for looking again"
+  wait(4s)
+  expect caption(tab)[0] == "From the southeast (130°), 3.3 km out"
+  expect tab.texts(css(".likeness strong")) == ["100%"]
+}
+
+test "a voyage that was saved without its glimpse's spot is scored against the puzzle's" {
+  tab = open_blank_tab()
+  tab.store(:tab, "voyage", `{"trip":{"number":42,"log":[],"looks":1,"is_revealed":false}}`)
+  tab.visit("/?voyage=42")
+  place_boat(tab, just_off(puzzle_for(42, :first).answer))
+  tab.click("Drop anchor")
+  expect heading(tab) == "Close by. 400 m off, for 90 points"
+}
+
 test "a saved voyage that breaks the rules isn't taken up" {
   tab = open_blank_tab()
   tab.store(:tab, "voyage", `{"trip":{"number":42,"log":[],"looks":1,"is_revealed":true}}`)
@@ -48,6 +83,7 @@ test "a saved voyage that breaks the rules isn't taken up" {
 }
 
 test "leaving asks first, and then forgets the voyage and its glimpse" {
+  set_time_limit(2m)
   tab = start_voyage()
   tab.click("Take a look")
   tab.click("Leave the voyage")

@@ -48,17 +48,29 @@ pub live stage: Stage = match @trip {
 pub live puzzle = puzzle_for(@island_id.voyage, @island_id.leg)
 pub live glimpse_length = F64(@island_id.leg.glimpse_seconds * 1000)
 
-// A saved guess keeps the spot that it was scored by, even if a newer page would choose another.
-pub live true_spot: Spot = if @stage is :revealed(fix) { fix.answer } else { @puzzle.answer }
+// From its first glimpse on, an island keeps its spot, even if a newer page would choose another.
+pub live true_spot: Spot = @trip?.true_spot(@island_id.leg) else @puzzle.answer
 
 // Until the guess is in, the view mustn't follow the boat or number its summits.
 pub live is_exploring = @stage is :practice | :revealed(_)
-pub live eye: Spot? = if @is_exploring { @boat } else { @glimpse_left.map(_ => @puzzle.answer) }
+pub live eye: Spot? = if @is_exploring { @boat } else { @glimpse_left.map(_ => @true_spot) }
 
 pub live sightings: List<Sighting> = if @is_exploring and @boat is some(boat) {
   sightings_from(@puzzle.island, boat)
 } else {
   []
+}
+
+// A glimpse is from the spot that the voyage has kept, and a reveal ends at that same one.
+tested claim if @glimpse_left is not none {
+  @stage == :guessing and @eye is some(eye) and @trip?.true_spot(@island_id.leg) == eye
+}
+
+tested claim if @stage is :revealed(fix) { @true_spot == fix.answer }
+
+// Until the guess is in, the view is only ever a glimpse, and has no numbers.
+tested claim if @stage is :waiting | :guessing {
+  @sightings.is_empty() and (@eye is none or @glimpse_left is not none)
 }
 
 pub fn set_sail(number: VoyageNumber) { take_up(Voyage(number)) }
@@ -101,7 +113,8 @@ fn stop_the_boat() {
 
 pub fn look() {
   if @glimpse_left is not none { return }
-  if edit @trip is some(trip) and trip.look() { @glimpse_left = @glimpse_length }
+  offered = @puzzle.answer
+  if edit @trip is some(trip) and trip.look(offered) { @glimpse_left = @glimpse_length }
 }
 
 task close_the_fog {
@@ -113,8 +126,8 @@ task close_the_fog {
 
 pub fn drop_anchor() {
   guess = @boat else return
-  answer = @puzzle.answer
-  if edit @trip is some(trip) and trip.anchor(guess, answer) {
+  offered = @puzzle.answer
+  if edit @trip is some(trip) and trip.anchor(guess, offered) {
     @glimpse_left = none
     sail_the_passage()
   }

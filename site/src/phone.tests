@@ -13,7 +13,7 @@ with test_tabs
 fn at_last_island(number: VoyageNumber) -> Voyage {
   var trip = Voyage(number)
   while trip.leg() != Leg.fifth {
-    expect trip.look() and trip.anchor(spot_at(0), spot_at(0)) and trip.sail_on()
+    expect trip.look(spot_at(0)) and trip.anchor(spot_at(0), spot_at(0)) and trip.sail_on()
   }
 
   trip
@@ -97,7 +97,8 @@ test "at 390 by 800, clues of every length fit under a result that counts a seco
   expect fixes.size == 6
   for fix in fixes {
     var trip = at_last_island(7)
-    expect trip.look() and trip.look() and trip.anchor(fix.guess, fix.answer)
+    expect trip.look(fix.answer) and trip.look(fix.answer)
+    expect trip.anchor(fix.guess, fix.answer)
     tab = resume(trip)
     tab.resize(390, 800)
     wait_for_frame()

@@ -51,14 +51,23 @@ pub fn Fix.points(self) -> Int {
 }
 
 // `looks` counts the glimpses of the current island. While `is_revealed`, that island is the last
-// one in the log, and otherwise it's the one after.
+// one in the log, and otherwise it's the one after. `glimpsed` is the spot that its first glimpse
+// was from, until the guess takes that into the log.
 pub type Voyage {
   pub readonly number: VoyageNumber,
   pub readonly log: List<Fix> = [],
   pub readonly looks: Looks = 0,
   pub readonly is_revealed: Bool = false,
+  glimpsed: Spot? = none,
 }
   claim if @is_revealed { 1 <= @log.size <= leg_count } else { @log.size < leg_count }
+  claim @glimpsed is none or (@looks > 0 and not @is_revealed)
+  // Once an island has been shown from a spot, nothing moves that spot or changes a guess.
+  claim every method {
+    @number == old @number and (old @log).is_prefix_of(@log) and every leg: Leg {
+      if (old self).true_spot(leg) is some(spot) { @true_spot(leg) == spot }
+    }
+  }
 
 pub Voyage is Json
 
@@ -79,18 +88,36 @@ pub fn Voyage.total(self) -> Int {
 
 pub fn Voyage.is_guessing(self) -> Bool { @looks > 0 and not @is_revealed }
 
-pub fn Voyage.look(edit self) -> Bool {
+// Where an island was sketched from, if the player has seen it. It's saved with the voyage, since a
+// newer page might choose another spot for the same puzzle.
+pub fn Voyage.true_spot(self, leg: Leg) -> Spot? {
+  claim if Int(leg) < @log.size { result == @log[Int(leg)].answer }
+
+  if @log.get(Int(leg)) is some(fix) { return fix.answer }
+  if leg == @leg() { @glimpsed } else { none }
+}
+
+// `offered` is the puzzle's spot, which only counts if the island has none yet.
+pub fn Voyage.look(edit self, offered: Spot) -> Bool {
   claim result == (old @looks < most_looks and not old @is_revealed)
   claim @looks == old @looks + (if result { 1 } else { 0 })
-  claim @log == old @log
+  claim @log == old @log and @is_revealed == old @is_revealed
+  claim if result {
+    @true_spot(@leg()) == ((old self).true_spot(@leg()) else offered)
+  }
+
+  claim if not result { identical(self, old self) }
 
   if @is_revealed or @looks == most_looks { return false }
   @looks += 1
+  @glimpsed = @glimpsed else offered
   true
 }
 
-// An island takes one guess, and only after a glimpse of it.
-pub fn Voyage.anchor(edit self, guess: Spot, answer: Spot) -> Bool {
+// An island takes one guess, and only after a glimpse of it. The guess is scored against the spot
+// that was glimpsed. `offered` is only for a voyage that was saved before that was kept.
+pub fn Voyage.anchor(edit self, guess: Spot, offered: Spot) -> Bool {
+  spec answer = (old self).true_spot((old self).leg()) else offered
   claim result == (old @looks > 0 and not old @is_revealed)
   claim if result {
     @is_revealed and @log == old @log + [Fix { guess, answer, looks: old @looks }]
@@ -99,7 +126,8 @@ pub fn Voyage.anchor(edit self, guess: Spot, answer: Spot) -> Bool {
   claim if not result { identical(self, old self) }
 
   if not @is_guessing() { return false }
-  @log.push(Fix { guess, answer, looks: @looks })
+  @log.push(Fix { guess, answer: @glimpsed else offered, looks: @looks })
+  @glimpsed = none
   @is_revealed = true
   true
 }
@@ -108,6 +136,7 @@ pub fn Voyage.sail_on(edit self) -> Bool {
   claim result == (old @is_revealed and @log.size < leg_count)
   claim if result { @looks == 0 and not @is_revealed } else { identical(self, old self) }
   claim @log == old @log
+  claim if result { @true_spot(@leg()) is none }
 
   if not @is_revealed or @is_over() { return false }
   @is_revealed = false

@@ -1,3 +1,4 @@
+import json
 import ./shapes { spot_at }
 
 expect [0, 150, 160, 400, 2620, 2630, 6800].map(off => points_for(off, 1))
@@ -5,11 +6,13 @@ expect [0, 150, 160, 400, 2620, 2630, 6800].map(off => points_for(off, 1))
 
 expect [0, 400, 2620].map(off => points_for(off, 2)) == [85, 75, 0]
 
+const far_north = spot_at(0, range: 3400)
+
 test "an island allows two looks, and then one guess" {
   var voyage = Voyage(7)
   expect not voyage.anchor(spot_at(0), spot_at(0)) and not voyage.sail_on()
-  expect voyage.look() and voyage.look() and not voyage.look()
-  expect voyage.anchor(spot_at(0), spot_at(0, range: 3400))
+  expect voyage.look(far_north) and voyage.look(far_north) and not voyage.look(far_north)
+  expect voyage.anchor(spot_at(0), far_north)
   expect not voyage.anchor(spot_at(0), spot_at(0))
   expect voyage.total() == 75 and voyage.leg() == :first
 }
@@ -18,9 +21,28 @@ test "a voyage visits each leg in turn, and ends on the fifth" {
   var voyage = Voyage(7)
   for leg in Leg.all {
     expect voyage.leg() == leg and not voyage.is_over()
-    expect voyage.look() and voyage.anchor(spot_at(0), spot_at(0, range: 3400))
+    expect voyage.look(far_north) and voyage.anchor(spot_at(0), far_north)
     expect voyage.sail_on() == (leg != :fifth)
   }
 
   expect voyage.is_over() and voyage.total() == 450
+}
+
+fn saved_and_read(voyage: Voyage) -> Voyage { json.decode<Voyage>(json.encode(voyage)) }
+
+test "a guess is scored against the first spot that was shown, however often it's saved" (
+  first: Spot,
+  second: Spot?,
+  last: Spot,
+  guess: Spot,
+) {
+  var voyage = Voyage(7)
+  expect voyage.look(first)
+  voyage = saved_and_read(voyage)
+  if second is some(offered) { expect voyage.look(offered) }
+  voyage = saved_and_read(voyage)
+  expect voyage.true_spot(:first) == first and voyage.true_spot(:second) is none
+  expect voyage.anchor(guess, last)
+  expect saved_and_read(voyage).log
+    == [Fix { guess, answer: first, looks: if second is none { 1 } else { 2 } }]
 }
