@@ -15,12 +15,23 @@ pub fn badge_color(summit: Summit) -> Literal {
 
 // A hidden summit's badge is hollow.
 pub fn draw_badge(sheet: Sheet, summit: Summit, at: Pixel, is_hidden: Bool = false) {
+  claim before write_figure(_, figure, center, _) {
+    figure == "{summit.number}" and identical(center, at)
+  }
+
+  claim write_figure.calls.size == 1
+
   color: Str = badge_color(summit)
   (face, figure) = if is_hidden { (paper, color) } else { (color, paper) }
   sheet.circle(at, badge_radius)
   sheet.fill(face)
   sheet.stroke(figure, 1.5)
+  write_figure(sheet, "{summit.number}", at, figure)
+}
+
+// A claim can't name the browser's own calls, so it names this one.
+fn write_figure(sheet: Sheet, figure: Str, center: Pixel, color: Str) {
   sheet.pen.font = "bold 12px system-ui, sans-serif"
-  sheet.pen.fill_style = figure
-  sheet.pen.fill_text("{summit.number}", at.x, at.y + 0.5)
+  sheet.pen.fill_style = color
+  sheet.pen.fill_text(figure, center.x, center.y + 0.5)
 }

@@ -36,6 +36,13 @@ pub fn point_at(across: F64, down: F64) -> Point {
 }
 
 pub fn draw_chart(sheet: Sheet, island: Island) {
+  claim before draw_badge(_, summit, at, _) {
+    island.summits.get(draw_badge.calls.size) == summit
+      and identical(at, to_pixel(sheet, summit.node.point()))
+  }
+
+  claim draw_badge.calls.size == island.summits.size
+
   draw_sea(sheet)
   draw_compass(sheet)
   draw_scale(sheet)

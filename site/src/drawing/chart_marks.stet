@@ -44,6 +44,15 @@ pub fn shade_hidden_ground(sheet: Sheet, terrain: Terrain, spot: Spot) {
 
 // A line of sight is dotted from where it's blocked.
 pub fn draw_sight_lines(sheet: Sheet, spot: Spot, sightings: [Sighting]) {
+  claim before draw_badge(_, summit, at, is_hidden) {
+    sightings.get(draw_badge.calls.size) is some(seen)
+      and summit == seen.summit
+      and is_hidden == seen.is_hidden()
+      and identical(at, to_pixel(sheet, summit.node.point()))
+  }
+
+  claim draw_badge.calls.size == sightings.size
+
   eye = to_pixel(sheet, spot.point())
   for seen in sightings {
     top = to_pixel(sheet, seen.summit.node.point())

@@ -51,6 +51,14 @@ fn ink_crests(sheet: Sheet, relief: Relief) {
 // Pins each summit's number above it. A hidden summit's pin is dotted, and goes down through the
 // land in front to where the summit would be.
 pub fn draw_pins(sheet: Sheet, sightings: [Sighting]) {
+  claim before draw_badge(_, summit, _, is_hidden) {
+    sightings.get(draw_badge.calls.size) is some(seen)
+      and summit == seen.summit
+      and is_hidden == seen.is_hidden()
+  }
+
+  claim draw_badge.calls.size == sightings.size
+
   var badges = List<Pixel>()
   for seen in sightings {
     top = to_pixel(sheet, seen.across, seen.rise)
