@@ -1,31 +1,12 @@
 // What a player can see of the reveal on a small screen.
-import json
 import test_tabs { BrowserTab, css }
-import ./rules/itinerary { Leg, VoyageNumber, puzzle_for }
+import ./rules/itinerary { VoyageNumber, puzzle_for }
 import ./rules/lesson { lesson_for }
 import ./rules/shapes { spot_at }
-import ./rules/voyage { Fix, Voyage }
-import ./steps { caption, follow_link, guess, open_game, place_boat, wait_for_frame }
+import ./rules/voyage { Fix }
+import ./steps { at_island, resume, caption, follow_link, guess, place_boat, wait_for_frame }
 
 with test_tabs
-
-// A voyage that has come to its last island, which has the most summits.
-fn at_last_island(number: VoyageNumber) -> Voyage {
-  var trip = Voyage(number)
-  while trip.leg() != Leg.fifth {
-    expect trip.look(spot_at(0)) and trip.anchor(spot_at(0), spot_at(0)) and trip.sail_on()
-  }
-
-  trip
-}
-
-fn resume(trip: Voyage) -> BrowserTab {
-  tab = open_game("/?voyage={trip.number}")
-  tab.store(:tab, "voyage", `{"trip":` + json.encode(trip) + `}`)
-  tab.reload()
-  tab.set_frame_rate(4)
-  tab
-}
 
 // Whether all of something is between the top of the screen and the buttons.
 fn is_in_sight(tab: BrowserTab, selector: Str) -> Bool {
@@ -57,7 +38,7 @@ test "at 390 by 800, a clue is in sight with the result, the view, the chart and
 }
 
 test "at 390 by 800, a long clue is in sight too, on an island of six summits" {
-  tab = resume(at_last_island(7))
+  tab = resume(at_island(7, :fifth))
   tab.resize(390, 800)
   guess(tab, spot_at(100))
   wait_for_frame()
@@ -96,7 +77,7 @@ test "at 390 by 800, clues of every length fit under a result that counts a seco
   fixes = varied_fixes(7)
   expect fixes.size == 6
   for fix in fixes {
-    var trip = at_last_island(7)
+    var trip = at_island(7, :fifth)
     expect trip.look(fix.answer) and trip.look(fix.answer)
     expect trip.anchor(fix.guess, fix.answer)
     tab = resume(trip)
@@ -109,7 +90,7 @@ test "at 390 by 800, clues of every length fit under a result that counts a seco
 
 test "on any narrow screen, the page says that there's more to read just when there is" {
   set_time_limit(3m)
-  tab = resume(at_last_island(7))
+  tab = resume(at_island(7, :fifth))
   guess(tab, spot_at(100))
   tab.type(css(".passage input"), "1000")
   for (width, height) in [

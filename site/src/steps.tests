@@ -1,8 +1,12 @@
 // What the page tests share.
+import json
 import test_tabs { BrowserTab, TestColor, css, open_blank_tab, wait }
 import vectors { vec2 }
 import ./rules/island { Summit }
+import ./rules/itinerary { Leg, VoyageNumber }
+import ./rules/shapes { spot_at }
 import ./rules/terrain { Terrain }
+import ./rules/voyage { Voyage }
 import ./rules/waters { Spot }
 
 // Few frames keep a whole voyage quick to play.
@@ -18,7 +22,7 @@ pub fn wait_for_frame() { wait(300ms) }
 pub fn caption(tab: BrowserTab) -> List<Text> { tab.texts(css("figcaption span")) }
 
 // The pixel of the chart that's this many meters east and north of its middle.
-fn chart_pixel(tab: BrowserTab, east: F64, north: F64) -> (F64, F64) {
+pub fn chart_pixel(tab: BrowserTab, east: F64, north: F64) -> (F64, F64) {
   width = tab.bounding_box(css(".chart")).width
   (width * (0.5 + east / 7500.0), width * (0.5 - north / 7500.0))
 }
@@ -43,7 +47,9 @@ pub fn chart_color(tab: BrowserTab, layer: Str, east: F64, north: F64) -> TestCo
 
 pub fn hex(color: TestColor) -> Text { "#{color.r.hex(2)}{color.g.hex(2)}{color.b.hex(2)}" }
 
-pub const badge_colors: List<Text> = ["#26221f", "#1763a6", "#26753a", "#7b3fa0"]
+pub const badge_colors: List<Text> = [
+  "#26221f", "#1763a6", "#26753a", "#7b3fa0", "#9a5b00", "#b02a6f",
+]
 
 // A plain model of the view, which shares nothing with the game's but the grid. It gives the height
 // of the skyline above the horizon, in widths of the view.
@@ -74,14 +80,18 @@ pub fn shows_view_from(tab: BrowserTab, terrain: Terrain, spot: Spot) -> Bool {
   true
 }
 
-// Whether the view has a badge of a summit's color, above where that summit is from this spot.
-pub fn has_pin(tab: BrowserTab, summit: Summit, spot: Spot) -> Bool {
+// The pixel of the view where a summit's top is from this spot.
+pub fn view_pixel(tab: BrowserTab, summit: Summit, spot: Spot) -> (F64, F64) {
   width = tab.bounding_box(css("#notes")).width
   toward = summit.node.point() - spot.point()
   aside =
     (toward.x.atan2(toward.y).to_degrees() - F64(spot.bearing) / 10.0).floor_mod(360.0) - 180.0
-  x = width * (0.5 + aside / 110.0)
-  y = width * (0.42 - 0.68 * F64(summit.height) / toward.length())
+  (width * (0.5 + aside / 110.0), width * (0.42 - 0.68 * F64(summit.height) / toward.length()))
+}
+
+// Whether the view has a badge of a summit's color, above where that summit is from this spot.
+pub fn has_pin(tab: BrowserTab, summit: Summit, spot: Spot) -> Bool {
+  (x, y) = view_pixel(tab, summit, spot)
   for above in 8..60 {
     for beside in [0.0, -2.0, 2.0] {
       color = tab.color_at(css("#notes"), x + beside, max(y - F64(above), 0.0))
@@ -106,6 +116,24 @@ pub fn start_voyage() -> BrowserTab {
 pub fn follow_link(number: Int) -> BrowserTab {
   tab = open_game("/?voyage={number}")
   tab.click("Sail voyage {number}")
+  tab
+}
+
+// A voyage that has come to this island, and hasn't yet looked at it.
+pub fn at_island(number: VoyageNumber, leg: Leg) -> Voyage {
+  var trip = Voyage(number)
+  while trip.leg() != leg {
+    expect trip.look(spot_at(0)) and trip.anchor(spot_at(0), spot_at(0)) and trip.sail_on()
+  }
+
+  trip
+}
+
+pub fn resume(trip: Voyage) -> BrowserTab {
+  tab = open_game("/?voyage={trip.number}")
+  tab.store(:tab, "voyage", `{"trip":` + json.encode(trip) + `}`)
+  tab.reload()
+  tab.set_frame_rate(4)
   tab
 }
 
