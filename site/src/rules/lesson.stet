@@ -13,6 +13,7 @@ const plainly_taller = 1.1
 data Compared { number: Int, sketched: Sighting, guessed: Sighting }
 
 // Two summits that show in both views, and how far the sketch's right one is from its left one.
+// If they're exactly in line in the sketch, each is the left one of a pair.
 data Pair { left: Int, right: Int, sketched_gap: F64, guessed_gap: F64 }
 
 // The plainest clues are tried first.
@@ -41,7 +42,7 @@ fn pairs_of(shown: [Compared]) -> List<Pair> {
     for right in shown {
       sketched_gap = right.sketched.across - left.sketched.across
       guessed_gap = right.guessed.across - left.guessed.across
-      if sketched_gap > 0.0 {
+      if sketched_gap >= 0.0 and left.number != right.number {
         pairs.push(Pair { left: left.number, right: right.number, sketched_gap, guessed_gap })
       }
     }

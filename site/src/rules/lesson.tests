@@ -32,6 +32,11 @@ test "with the order right, the clue is the gap" {
   expect lesson(spot_at(180), spot_at(120)).starts_with("Summits 1 and 2 are closer together")
 }
 
+test "two summits that are exactly in line in the sketch still have a gap to compare" {
+  expect lesson(spot_at(each(70, 80, 100)), spot_at(90))
+    .starts_with("Summits 1 and 2 are closer together")
+}
+
 test "with one summit, only the slopes are left" {
   fix = Fix { guess: spot_at(0), answer: spot_at(90), looks: 1 }
   expect lesson_for(island_of([Cone { height: 500.0 }]), fix).contains("the slopes")
