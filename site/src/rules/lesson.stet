@@ -1,6 +1,10 @@
 // Picks one clue that tells the sketch from the view at a guess, for the player to use next time.
+import ./clue {
+  Clue, Views, the_plainest_clue_is_true, is_plainest, are_paired, is_search_for, is_true,
+  shows_in_both,
+}
 import ./island { Island }
-import ./sighting { Sighting, sightings_from }
+import ./sighting { Sighting }
 import ./voyage { Fix, bullseye }
 
 // A gap between summits, or a change in one, is too small to notice under this share of the view.
@@ -9,98 +13,153 @@ const noticeable = 0.01
 // A summit looks plainly taller from one spot if it looks at least this many times as tall.
 const plainly_taller = 1.1
 
-// A summit, as it's seen in the sketch and from the guess.
-data Compared { number: Int, sketched: Sighting, guessed: Sighting }
+// The numbers of two summits that show in both views, as they stand in the sketch.
+data Pair { left: Int, right: Int }
 
-// Two summits that show in both views, and how far the sketch's right one is from its left one.
-// If they're exactly in line in the sketch, each is the left one of a pair.
-data Pair { left: Int, right: Int, sketched_gap: F64, guessed_gap: F64 }
+pub fn lesson_for(island: Island, fix: Fix) -> Text { words_for(clue_for(Views(island, fix))) }
 
-// The plainest clues are tried first.
-pub fn lesson_for(island: Island, fix: Fix) -> Text {
-  if fix.meters_off() <= bullseye { return "You read the rings like a surveyor." }
+fn clue_for(views: Views) -> Clue {
+  claim is_plainest(result, views)
+  claim is_true(result, views)
 
-  from_guess = sightings_from(island, fix.guess)
-  summits = sightings_from(island, fix.answer).map(sketched => {
-    number = sketched.summit.number
-    Compared { number, sketched, guessed: from_guess[number - 1] }
-  })
-
-  shown = summits.filter(it => not it.sketched.is_hidden() and not it.guessed.is_hidden())
-  pairs = pairs_of(shown)
-  range_clue(fix)
-    else order_clue(pairs)
-    else hiding_clue(summits)
-    else gap_clue(pairs)
-    else height_clue(shown)
-    else "The summits stand much the same from both spots, so the clue was in the slopes below them."
-}
-
-fn pairs_of(shown: [Compared]) -> List<Pair> {
-  var pairs = List<Pair>()
-  for left in shown {
-    for right in shown {
-      sketched_gap = right.sketched.across - left.sketched.across
-      guessed_gap = right.guessed.across - left.guessed.across
-      if sketched_gap >= 0.0 and left.number != right.number {
-        pairs.push(Pair { left: left.number, right: right.number, sketched_gap, guessed_gap })
-      }
-    }
-  }
-
-  pairs
+  if views.fix.meters_off() <= bullseye { return :spot_on }
+  clue = range_clue(views.fix)
+    else order_clue(views)
+    else hiding_clue(views)
+    else gap_clue(views)
+    else height_clue(views)
+    else :much_the_same
+  proof the_plainest_clue_is_true(clue, views)
+  clue
 }
 
 // This applies if at least four fifths of the miss was in the distance from the island.
-fn range_clue(fix: Fix) -> Text? {
+fn range_clue(fix: Fix) -> Clue? {
   too_far = fix.guess.range - fix.answer.range
   if too_far.abs() * 5 < fix.meters_off() * 4 { return none }
-  if too_far > 0 {
-    "You had the right side, but the island looms larger in the sketch, so the sailor was closer in."
-  } else {
-    "You had the right side, but the island is smaller in the sketch, so the sailor was farther out."
+  if too_far > 0 { :closer_in } else { :farther_out }
+}
+
+fn shown_in_both(views: Views) -> List<Int> {
+  claim every number: Int { result.has(number) == shows_in_both(views, number) }
+
+  var shown = List<Int>()
+  for i, sketched in views.sketch {
+    if not sketched.is_hidden() and not views.guess[i].is_hidden() { shown.push(i + 1) }
   }
+
+  shown
 }
 
-fn order_clue(pairs: [Pair]) -> Text? {
-  swapped = pairs.filter(it => it.sketched_gap > noticeable and it.guessed_gap < -noticeable)
-  pair = try swapped.max_by(it => it.sketched_gap)
-  "In the sketch, summit {pair.left} is left of {pair.right}. From your guess it's on the right, "
-    + "so you were on the wrong side of the line through them."
+fn Pair.gap_in(self, sightings: [Sighting]) -> F64 {
+  sightings[@right - 1].across - sightings[@left - 1].across
 }
 
-fn hiding_clue(summits: [Compared]) -> Text? {
-  summit = try summits.first_where(it => it.sketched.is_hidden() != it.guessed.is_hidden())
-  if summit.sketched.is_hidden() {
-    "In the sketch, nearer ground hides summit {summit.number}. From your guess it can be seen."
-  } else {
-    "Summit {summit.number} can be seen in the sketch. From your guess, nearer ground hides it."
+// If two summits are exactly in line in the sketch, each is the left one of a pair.
+fn pairs_of(views: Views) -> List<Pair> {
+  claim every pair: Pair { result.has(pair) == are_paired(views, pair.left, pair.right) }
+
+  every_pair(shown_in_both(views))
+    .filter(it => it.left != it.right and it.gap_in(views.sketch) >= 0.0)
+}
+
+fn every_pair(numbers: [Int]) -> List<Pair> {
+  claim every pair: Pair {
+    result.has(pair) == (numbers.has(pair.left) and numbers.has(pair.right))
   }
+
+  numbers.flat_map(left => numbers.map(right => Pair { left, right }))
 }
 
-fn Pair.widening(self) -> F64 { @sketched_gap - @guessed_gap.abs() }
+fn order_clue(views: Views) -> Clue? {
+  claim is_search_for(result, :order, views)
 
-fn gap_clue(pairs: [Pair]) -> Text? {
-  pair = try pairs.max_by(it => it.widening().abs())
-  if pair.widening().abs() < noticeable { return none }
-  how = if pair.widening() > 0.0 { "farther apart" } else { "closer together" }
-  "Summits {pair.left} and {pair.right} are {how} in the sketch than from your guess. "
-    + "A gap closes as you near the line through them."
+  swapped = pairs_of(views)
+    .filter(it => it.gap_in(views.sketch) > noticeable and it.gap_in(views.guess) < -noticeable)
+  pair = try swapped.max_by(it => it.gap_in(views.sketch))
+  :swapped(pair.left, pair.right)
+}
+
+fn hiding_clue(views: Views) -> Clue? {
+  claim is_search_for(result, :hiding, views)
+
+  for i, sketched in views.sketch {
+    if sketched.is_hidden() == views.guess[i].is_hidden() { continue }
+    return if sketched.is_hidden() { :hidden_in_sketch(i + 1) } else { :hidden_from_guess(i + 1) }
+  }
+
+  none
+}
+
+fn Pair.widening(self, views: Views) -> F64 { @gap_in(views.sketch) - @gap_in(views.guess).abs() }
+
+fn gap_clue(views: Views) -> Clue? {
+  claim is_search_for(result, :gap, views)
+
+  changed = pairs_of(views).filter(it => it.widening(views).abs() >= noticeable)
+  pair = try changed.max_by(it => it.widening(views).abs())
+  if pair.widening(views) > 0.0 {
+    :farther_apart(pair.left, pair.right)
+  } else {
+    :closer_together(pair.left, pair.right)
+  }
 }
 
 // The taller of a summit's two looks, over the lower. It's rounded to nine places, so that a
 // float's last digits can't break a tie, or put an exact 1.1 under the limit.
-fn Compared.height_ratio(self) -> F64 {
-  ratio = max(@sketched.rise, @guessed.rise) / min(@sketched.rise, @guessed.rise)
+fn height_ratio(views: Views, number: Int) -> F64 {
+  (sketched, guessed) = (views.sketch[number - 1].rise, views.guess[number - 1].rise)
+  ratio = if sketched > guessed {
+    sketched / guessed
+  } else if guessed > sketched {
+    guessed / sketched
+  } else {
+    1.0
+  }
+
   (ratio * 1e9).round() / 1e9
 }
 
 // The summits are in order of their numbers, so a tie goes to the lower one.
-fn height_clue(shown: [Compared]) -> Text? {
-  summit = try shown.max_by(it => it.height_ratio())
-  if summit.height_ratio() < plainly_taller { return none }
-  is_taller = summit.sketched.rise > summit.guessed.rise
-  (how, place) = if is_taller { ("taller", "nearer to") } else { ("lower", "farther from") }
-  "Summit {summit.number} looks {how} in the sketch than from your guess, "
-    + "so the sailor was {place} it."
+fn height_clue(views: Views) -> Clue? {
+  claim is_search_for(result, :height, views)
+
+  changed = shown_in_both(views).filter(it => height_ratio(views, it) >= plainly_taller)
+  number = try changed.max_by(it => height_ratio(views, it))
+  is_taller = views.sketch[number - 1].rise > views.guess[number - 1].rise
+  if is_taller { :taller(number) } else { :lower(number) }
+}
+
+fn words_for(clue: Clue) -> Text {
+  match clue {
+    :spot_on => "You read the rings like a surveyor."
+    :closer_in => size_words("looms larger", "closer in")
+    :farther_out => size_words("is smaller", "farther out")
+    :swapped(left, right) =>
+      "In the sketch, summit {left} is left of {right}. From your guess it's "
+        + "on the right, so you were on the wrong side of the line through them."
+    :hidden_in_sketch(number) =>
+      "In the sketch, nearer ground hides summit {number}. From your guess it can be seen."
+    :hidden_from_guess(number) =>
+      "Summit {number} can be seen in the sketch. From your guess, nearer ground hides it."
+    :farther_apart(left, right) => gap_words(left, right, "farther apart")
+    :closer_together(left, right) => gap_words(left, right, "closer together")
+    :taller(number) => height_words(number, "taller", "nearer to")
+    :lower(number) => height_words(number, "lower", "farther from")
+    :much_the_same => "The summits stand much the same from both spots, "
+      + "so the clue was in the slopes below them."
+  }
+}
+
+fn size_words(how: Str, place: Str) -> Text {
+  "You had the right side, but the island {how} in the sketch, so the sailor was {place}."
+}
+
+fn gap_words(left: Int, right: Int, how: Str) -> Text {
+  "Summits {left} and {right} are {how} in the sketch than from your guess. "
+    + "A gap closes as you near the line through them."
+}
+
+fn height_words(number: Int, how: Str, place: Str) -> Text {
+  "Summit {number} looks {how} in the sketch than from your guess, so the sailor was {place} it."
 }
