@@ -23,7 +23,16 @@ claim Leg.all.size == leg_count
 
 pub fn Leg.number(self) -> Int { Int(self) + 1 }
 
-pub fn puzzle_for(number: VoyageNumber, leg: Leg) -> Puzzle {
+// About one steaming island in 3,000 has no fair spot, so no voyage is likely to need this many.
+const most_eruptions = 8
+
+// A voyage that does run out borrows the island from this one, which is fair at its first try.
+const spare_voyage: VoyageNumber = 7
+
+pub fn puzzle_for(number: VoyageNumber, leg: Leg, eruptions: Size = most_eruptions) -> Puzzle {
+  claim terminates
+  claim erupt.calls.size <= eruptions + 1
+
   // If summit 1 were hidden, its plume would seem to rise from the peak in front.
   claim if leg.steams {
     any seen in sightings_from(result.island, result.answer) {
@@ -31,10 +40,17 @@ pub fn puzzle_for(number: VoyageNumber, leg: Leg) -> Puzzle {
     }
   }
 
-  var rng = random.stream(number, Int(leg))
+  first_fair_puzzle(number, leg, eruptions)
+    else first_fair_puzzle(spare_voyage, leg, 1)
+    else panic("the spare voyage's islands are fair")
+}
 
-  // An island that has no fair viewpoint is dropped, and another is raised.
-  loop {
+// An island that has no fair viewpoint is dropped, and another is raised.
+fn first_fair_puzzle(number: VoyageNumber, leg: Leg, eruptions: Size) -> Puzzle? {
+  claim erupt.calls.size <= eruptions
+
+  var rng = random.stream(number, Int(leg))
+  for _ in 0..eruptions {
     island = erupt(edit rng, leg.cones)
 
     // Spots are only dropped after the shuffle, since shared links depend on its order.
@@ -45,6 +61,8 @@ pub fn puzzle_for(number: VoyageNumber, leg: Leg) -> Puzzle {
 
     if Puzzle.choose(island, candidates) is some(puzzle) { return puzzle }
   }
+
+  none
 }
 
 const first_names: List<Text> = [

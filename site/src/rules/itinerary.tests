@@ -48,6 +48,17 @@ test "a cooled island may hide summit 1" {
   expect left_to_right(sightings_from(puzzle.island, puzzle.answer)) == "2, 3, 4 (1 is hidden)"
 }
 
+test "an island that has no fair spot is dropped, and another is raised" {
+  (number, leg) = each((970, Leg.first), (1381, Leg.first), (3046, Leg.second))
+  expect first_fair_puzzle(u32(number), leg, 1) is none
+  expect first_fair_puzzle(u32(number), leg, 2) == puzzle_for(u32(number), leg)
+}
+
+test "a voyage that runs out of tries gets a spare island, on any leg" {
+  leg = each(Leg.all)
+  expect puzzle_for(970, leg, eruptions: 0) == puzzle_for(spare_voyage, leg)
+}
+
 fn heights_and_spot(number: VoyageNumber, leg: Leg) -> Text {
   puzzle = puzzle_for(number, leg)
   heights = puzzle.island.summits.map(summit => "{summit.height}").join(", ")
@@ -56,17 +67,20 @@ fn heights_and_spot(number: VoyageNumber, leg: Leg) -> Text {
 
 // People have shared links to these puzzles, so they mustn't change.
 test heights_and_spot {
-  1, :first    => "923, 729, 549 from 350° at 3300 m"
-  7, :first    => "902, 719, 502 from 65° at 2700 m"
-  7, :second   => "862, 763, 605, 541 from 120° at 3300 m"
-  7, :fourth   => "868, 752, 723, 605, 472 from 300° at 2700 m"
-  16, :first   => "902, 681, 509 from 210° at 2700 m"
-  16, :second  => "926, 780, 573, 505 from 80° at 2700 m"
-  17, :first   => "857, 729, 515 from 45° at 3000 m"
-  21, :second  => "862, 729, 603, 526 from 15° at 3000 m"
-  38, :first   => "872, 739, 542 from 215° at 3000 m"
-  55, :second  => "905, 746, 639, 477 from 90° at 3000 m"
-  55, :third   => "847, 781, 593, 498 from 150° at 2700 m"
-  55, :fifth   => "835, 770, 754, 608, 570, 447 from 265° at 2700 m"
-  131, :second => "895, 790, 581, 536 from 295° at 3300 m"
+  1, :first     => "923, 729, 549 from 350° at 3300 m"
+  7, :first     => "902, 719, 502 from 65° at 2700 m"
+  7, :second    => "862, 763, 605, 541 from 120° at 3300 m"
+  7, :fourth    => "868, 752, 723, 605, 472 from 300° at 2700 m"
+  16, :first    => "902, 681, 509 from 210° at 2700 m"
+  16, :second   => "926, 780, 573, 505 from 80° at 2700 m"
+  17, :first    => "857, 729, 515 from 45° at 3000 m"
+  21, :second   => "862, 729, 603, 526 from 15° at 3000 m"
+  38, :first    => "872, 739, 542 from 215° at 3000 m"
+  55, :second   => "905, 746, 639, 477 from 90° at 3000 m"
+  55, :third    => "847, 781, 593, 498 from 150° at 2700 m"
+  55, :fifth    => "835, 770, 754, 608, 570, 447 from 265° at 2700 m"
+  131, :second  => "895, 790, 581, 536 from 295° at 3300 m"
+  970, :first   => "921, 673, 529 from 330° at 2700 m"
+  1381, :first  => "855, 685, 579 from 0° at 2700 m"
+  3046, :second => "931, 782, 662, 478 from 120° at 2700 m"
 }
