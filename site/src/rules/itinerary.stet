@@ -2,7 +2,7 @@
 import random
 import ./eruption { erupt }
 import ./puzzle { Puzzle, sampled_spots }
-import ./sighting { shows_highest_summit, sightings_from }
+import ./sighting { is_covered, shows_highest_summit, sightings_from }
 
 pub type VoyageNumber = u32
 
@@ -36,7 +36,9 @@ pub fn puzzle_for(number: VoyageNumber, leg: Leg, eruptions: Size = most_eruptio
   // If summit 1 were hidden, its plume would seem to rise from the peak in front.
   claim if leg.steams {
     any seen in sightings_from(result.island, result.answer) {
-      seen.summit.number == 1 and not seen.is_hidden()
+      seen.summit.number == 1
+        and not seen.is_hidden()
+        and not is_covered(result.island.terrain, result.answer, seen.summit)
     }
   }
 

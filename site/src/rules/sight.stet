@@ -31,31 +31,73 @@ pub fn Ray.at(self, distance: F64) -> Point { @eye + @heading * distance }
 // Land on a line of sight. Its `rise` is its height over its distance, or how high it looks.
 pub data Ground { distance: F64, height: F64, rise: F64, is_visible: Bool }
 
-// Visits the land along a ray, from near to far. All that the game shows or judges of a view
-// comes through here.
-pub fn Ray.walk(self, terrain: Terrain, visit: fn(Ground)) {
-  // Only the part of the ray that's within the land's radius can meet any.
+// Where the ground is sampled along a ray: `count` times, from `first` meters out.
+pub data Samples { first: F64, count: Int }
+
+// Only the part of the ray that's within the land's radius can meet any.
+pub fn Ray.samples(self) -> Samples {
   midway = -@eye.dot(@heading)
   half_chord = max(F64(land_radius).powi(2) - @at(midway).length_squared(), 0.0).sqrt()
-  steps = (2.0 * half_chord / stride).ceil().to_int_clamped()
+  Samples { first: midway - half_chord, count: (2.0 * half_chord / stride).ceil().to_int_clamped() }
+}
+
+pub fn Samples.distance(self, step: Int) -> F64 { @first + F64(step) * stride }
+
+// The land at this distance, if the nearer land looks as high as `highest`. All that the game shows
+// or judges of a view comes through here.
+fn Ray.ground_at(self, terrain: Terrain, distance: F64, highest: F64) -> Ground? {
+  height = terrain.height_at(@at(distance))
+  if not (height > 0.0) { return none }
+  rise = height / distance
+  Ground { distance, height, rise, is_visible: rise > highest }
+}
+
+// Visits the land along a ray, from near to far.
+pub fn Ray.walk(self, terrain: Terrain, visit: fn(Ground)) {
+  samples = @samples()
   var highest = 0.0
-  for step in 0..steps {
-    distance = midway - half_chord + F64(step) * stride
-    height = terrain.height_at(@at(distance))
-    if height > 0.0 {
-      rise = height / distance
-      visit(Ground { distance, height, rise, is_visible: rise > highest })
-      highest = max(highest, rise)
-    }
+  for step in 0..samples.count {
+    ground = @ground_at(terrain, samples.distance(step), highest) else continue
+    visit(ground)
+    if ground.is_visible { highest = ground.rise }
   }
+}
+
+// How high the grid looks at one of a ray's samples, or 0 if that's sea or isn't within a distance.
+pub spec fn Ray.rise_at(self, terrain: Terrain, step: Int, within: F64) -> F64 {
+  distance = @samples().distance(step)
+  height = terrain.height_at(@at(distance))
+  if distance < within and height > 0.0 { height / distance } else { 0.0 }
 }
 
 // The land that looks highest along a ray, of all that's nearer than `within`.
 pub fn Ray.crest(self, terrain: Terrain, within: F64 = F64.infinity()) -> Ground? {
+  claim every step in 0..@samples().count {
+    not (@rise_at(terrain, step, within) > (result?.rise else 0.0))
+  }
+
+  claim if result is some(crest) {
+    crest.rise > 0.0
+      and crest.distance < within
+      and any step in 0..@samples().count { identical(crest.rise, @rise_at(terrain, step, within)) }
+  }
+
+  samples = @samples()
   var crest: Ground? = none
-  @walk(terrain, ground => {
+  for step in 0..samples.count {
+    invariant every done in 0..step {
+      not (@rise_at(terrain, done, within) > (crest?.rise else 0.0))
+    }
+
+    invariant if crest is some(top) {
+      top.rise > 0.0
+        and top.distance < within
+        and any done in 0..step { identical(top.rise, @rise_at(terrain, done, within)) }
+    }
+
+    ground = @ground_at(terrain, samples.distance(step), crest?.rise else 0.0) else continue
     if ground.is_visible and ground.distance < within { crest = ground }
-  })
+  }
 
   crest
 }

@@ -1,4 +1,6 @@
+import random
 import vectors { vec2 }
+import ./eruption { erupt }
 import ./shapes { spot_at, twin_peaks }
 import ./waters { nearest }
 
@@ -28,4 +30,31 @@ test "the hidden land runs from each crest to the next slope in sight, or to the
   expect stretches.size == 2
   expect stretches[0].0.is_near(2400.0, stride) and stretches[0].1.is_near(3410.0, stride)
   expect stretches[1].0.is_near(3600.0, stride) and stretches[1].1.is_near(4500.0, stride)
+}
+
+// The claims about crests take the samples on trust.
+test "a ray's samples are 12.5 m apart, and leave out no place where there can be land" (
+  spot: Spot,
+  part: u8,
+) {
+  ray = ray_across(spot, F64(part) / 255.0)
+  samples = ray.samples()
+  expect (samples.distance(7) - samples.distance(6)).is_near(12.5, 1e-9)
+  for meters in 0..6000 by 10 {
+    if ray.at(F64(meters)).length() >= 2099.999 { continue }
+    expect samples.first <= F64(meters) <= samples.distance(samples.count)
+  }
+}
+
+test "the crest that's judged is the last visible land that's painted" {
+  var rng = random.new(each(0..3))
+  terrain = erupt(edit rng, 6).terrain
+  for degrees in 0..360 by 15 {
+    for column in 0..=20 {
+      ray = ray_across(spot_at(degrees), F64(column) / 20.0)
+      var last: Ground? = none
+      ray.walk(terrain, ground => if ground.is_visible { last = ground })
+      expect ray.crest(terrain) == last
+    }
+  }
 }
