@@ -14,10 +14,11 @@ const nearly_identical = 85
 pub const sampled_spots: List<Spot> =
   List.filled_by(216, i => { Spot { bearing: i / 3 * 50, range: 2700 + i % 3 * 300 } })
 
+// The limits are written out, so that a slip in a constant can't change the claims too.
 spec fn has_distant_twin(terrain: Terrain, spot: Spot) -> Bool {
   any other in sampled_spots {
-    spot.meters_to(other) >= distant
-      and likeness(skyline_from(terrain, spot), skyline_from(terrain, other)) >= nearly_identical
+    spot.meters_to(other) >= 1000
+      and likeness(skyline_from(terrain, spot), skyline_from(terrain, other)) >= 85
   }
 }
 

@@ -5,6 +5,11 @@ test "all open water is within 200 m of a sampled spot" (spot: Spot) {
   expect sampled_spots.any(sample => spot.meters_to(sample) <= 200)
 }
 
+test "the samples are every fifth degree, at three distances" {
+  expect Set.of(sampled_spots).size == 216
+  expect sampled_spots.all(spot => spot.bearing % 50 == 0 and spot.range is 2700 | 3000 | 3300)
+}
+
 test "a lone cone looks the same from all round, so it makes no puzzle" {
   expect Puzzle.choose(island_of([Cone { height: 800.0 }]), sampled_spots) is none
 }
