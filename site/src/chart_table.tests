@@ -1,9 +1,8 @@
 import test_tabs { BrowserTab, css }
 import ./rules/itinerary { puzzle_for }
-import ./rules/terrain { Node }
 import ./steps {
-  badge_colors, caption, chart_color, click_chart, hex, open_game, point_at_chart, start_voyage,
-  wait_for_frame,
+  badge_colors, caption, chart_color, click_chart, hex, open_game, point_at_chart, shows_chart_of,
+  start_voyage, wait_for_frame,
 }
 
 with test_tabs
@@ -23,21 +22,7 @@ test "each summit is listed with its height, and has its badge where the grid ha
 test "the chart's tints follow the grid's heights" {
   tab = open_game("/")
   terrain = puzzle_for(21, :second).island.terrain
-  tints = ["#eee5bd", "#ebd9a9", "#e8cc94", "#e3bd82"]
-  var checked = 0, matched = 0
-  for north in -80..80 by 5 {
-    for east in -80..80 by 5 {
-      node = Node { east, north }
-      height = terrain.height(node)
-      if height >= 400 or not (40 <= height % 100 <= 60) { continue }
-      color = chart_color(tab, "#rings", node.point().x, node.point().y)
-      checked += 1
-      if hex(color) == tints[height / 100] { matched += 1 }
-    }
-  }
-
-  // These places are midway between rings, but a label may cover a few of them.
-  expect checked > 80 and checked - matched <= 5
+  expect shows_chart_of(tab, terrain)
 }
 
 test "the boat follows a drag, and stays where it's let go" {

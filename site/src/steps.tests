@@ -5,7 +5,7 @@ import vectors { vec2 }
 import ./rules/island { Summit }
 import ./rules/itinerary { Leg, VoyageNumber }
 import ./rules/shapes { spot_at }
-import ./rules/terrain { Terrain }
+import ./rules/terrain { Node, Terrain }
 import ./rules/voyage { Voyage }
 import ./rules/waters { Spot }
 
@@ -50,6 +50,25 @@ pub fn hex(color: TestColor) -> Text { "#{color.r.hex(2)}{color.g.hex(2)}{color.
 pub const badge_colors: List<Text> = [
   "#26221f", "#1763a6", "#26753a", "#7b3fa0", "#9a5b00", "#b02a6f",
 ]
+
+// Whether the chart's tints follow this grid's heights.
+pub fn shows_chart_of(tab: BrowserTab, terrain: Terrain) -> Bool {
+  tints = ["#eee5bd", "#ebd9a9", "#e8cc94", "#e3bd82"]
+  var checked = 0, matched = 0
+  for north in -80..80 by 4 {
+    for east in -80..80 by 4 {
+      node = Node { east, north }
+      height = terrain.height(node)
+      if height >= 400 or not (40 <= height % 100 <= 60) { continue }
+      color = chart_color(tab, "#rings", node.point().x, node.point().y)
+      checked += 1
+      if hex(color) == tints[height / 100] { matched += 1 }
+    }
+  }
+
+  // These places are midway between rings, but a label may cover a few of them.
+  checked > 80 and checked - matched <= 5
+}
 
 // A plain model of the view, which shares nothing with the game's but the grid. It gives the height
 // of the skyline above the horizon, in widths of the view.

@@ -1,0 +1,49 @@
+// What has to hold on every island of a voyage, and not only on the first.
+import test_tabs { BrowserTab, css, open_blank_tab, wait }
+import ./rules/island { Summit }
+import ./rules/itinerary { Leg, puzzle_for }
+import ./rules/waters { Spot }
+import ./steps {
+  place_boat, shows_chart_of, shows_land, shows_view_from, view_pixel, wait_for_frame,
+}
+
+with test_tabs
+
+// Under a still sky, only a plume changes as the boat moves.
+fn has_plume(tab: BrowserTab, summit: Summit, spot: Spot) -> Bool {
+  (x, y) = view_pixel(tab, summit, spot)
+  colors = [spot, spot.moved(clockwise: 1200), spot.moved(clockwise: 2400)].map(boat => {
+    place_boat(tab, boat)
+    wait_for_frame()
+    tab.color_at(css("#sky"), x, y - 10.0)
+  })
+
+  colors[0] != colors[1] or colors[0] != colors[2]
+}
+
+test "each island's chart and glimpse are of its own grid, and its fog and steam are as it says" {
+  set_time_limit(4m)
+  tab = open_blank_tab()
+  tab.set_reduced_motion(true)
+  tab.visit("/?voyage=7")
+  tab.set_frame_rate(4)
+  tab.click("Sail voyage 7")
+  for i, (seconds, steams) in [(10, true), (9, true), (8, false), (7, false), (6, false)] {
+    puzzle = puzzle_for(7, Leg.all[i])
+    wait_for_frame()
+    expect shows_chart_of(tab, puzzle.island.terrain) and not shows_land(tab)
+    expect tab.is_visible("{seconds} seconds")
+    expect tab.has_text(css(".orders"), "Summit 1 is still steaming") == steams
+
+    tab.click("Take a look")
+    wait(1s * seconds - 500ms)
+    expect shows_view_from(tab, puzzle.island.terrain, puzzle.answer)
+    wait(1500ms)
+    expect not shows_land(tab)
+
+    place_boat(tab, puzzle.answer)
+    tab.click("Drop anchor")
+    expect has_plume(tab, puzzle.island.summits[0], puzzle.answer) == steams
+    if i < 4 { tab.click("Next island") }
+  }
+}
