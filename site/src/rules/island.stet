@@ -44,6 +44,8 @@ spec fn is_top(terrain: Terrain, node: Node) -> Bool {
 
 pub fn Island.new(take terrain: Terrain) -> Island {
   claim result.terrain == old terrain
+
+  // The summits are just the nodes of 250 m or more that top all others for 250 m each way.
   claim every summit in result.summits { is_top(result.terrain, summit.node) }
   claim every node: Node {
     if is_top(result.terrain, node) {
@@ -68,10 +70,6 @@ fn find_tops(terrain: Terrain) -> List<Node> {
 
   var tops = List<Node>()
   for north in -reach..reach + 1 {
-    invariant every node: Node {
-      tops.has(node) == (node.north < north and is_top(terrain, node))
-    }
-
     for east in -reach..reach + 1 {
       invariant every node: Node {
         tops.has(node) == (comes_before(node, east, north) and is_top(terrain, node))
@@ -101,10 +99,6 @@ fn is_highest(terrain: Terrain, node: Node, spread: Int) -> Bool {
 
   own = (terrain.height(node), node.north, node.east)
   for north in max(node.north - spread, -reach)..min(node.north + spread, reach) + 1 {
-    invariant every other: Node {
-      if is_near(other, node, spread) and other.north < north { not outranks(terrain, other, node) }
-    }
-
     for east in max(node.east - spread, -reach)..min(node.east + spread, reach) + 1 {
       invariant every other: Node {
         if is_near(other, node, spread) and comes_before(other, east, north) {

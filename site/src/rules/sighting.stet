@@ -1,7 +1,7 @@
 // Where each numbered summit appears in a view, and whether it can be seen.
 import ./island { Island, Summit }
 import ./sight { Ray, across_of }
-import ./terrain { Point, Terrain }
+import ./terrain { Terrain }
 import ./waters { Spot }
 
 // A summit counts as seen unless this many meters above it are covered too. Otherwise the rocks
@@ -51,7 +51,6 @@ fn sight_of(terrain: Terrain, spot: Spot, summit: Summit) -> Sighting {
   toward = summit.node.point() - spot.point()
   distance = toward.length()
   ray = Ray { eye: spot.point(), heading: toward / distance }
-  proof a_length_is_not_negative(toward)
   Sighting {
     summit,
     across: across_of(spot, summit.node.point()),
@@ -66,7 +65,6 @@ fn blocked_at(terrain: Terrain, ray: Ray, distance: F64, height: Int) -> F64? {
 
   crest = ray.crest(terrain, within: distance)
   spec top = F64(height) + 8.0
-  prove top > 0.0
   prove every step in 0..ray.samples().count {
     if ray.rise_at(terrain, step, distance) * distance > top {
       crest is some(it) and it.rise * distance > top
@@ -104,5 +102,3 @@ proof fn a_higher_crest_covers_more(crest: F64, other: F64, distance: F64, top: 
   require crest >= 0.0, not (distance < 0.0), top > 0.0
   claim if not (other > crest) and other * distance > top { crest * distance > top and crest > 0.0 }
 }
-
-proof fn a_length_is_not_negative(point: Point) { claim not (point.length() < 0.0) }

@@ -80,7 +80,7 @@ pub fn Voyage.leg(self) -> Leg {
 pub fn Voyage.is_over(self) -> Bool { @log.size == leg_count }
 
 pub fn Voyage.total(self) -> Int {
-  claim result == @log.sum(fix => fix.points())
+  claim result == @log.sum(fix => points_for(fix.guess.meters_to(fix.answer), fix.looks))
   claim 0 <= result <= 100 * @log.size
 
   @log.sum(fix => fix.points())
