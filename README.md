@@ -36,33 +36,59 @@ The light is always from the left, so it doesn't give the bearing away.
 ## The rules that it keeps
 
 The rules are in site/src/rules, the canvas code is in site/src/drawing, and the state and the views
-are in site/src. The proofs are about calls that return, and none covers what's drawn.
+are in site/src. The proofs are about calls that return, and none covers a canvas's pixels. That the
+page hands each rule the right values is only tested.
 
 **The chart and every skyline come from one grid of heights.** The shapes that raise an island are
 thrown away once the grid is filled, so there's nothing else to draw from.
-- Proved: a summit's height is the grid's height at that place.
-- Only tested: the rings and their labels lie at the grid's heights, and the painted skyline matches
-  a separate, plain model of the view to within four pixels.
+- Proved: the summits are just the nodes of 250 m or more that top all others for 250 m each way,
+  where a tie goes to the northeast. A summit's height is the grid's height at that place.
+- Only tested: reading the grid, at its nodes and between them. The rings and their labels lie at
+  the grid's heights. On each island of one voyage, the chart's tints follow the grid, and the
+  painted skyline matches a separate, plain model of the view to within four pixels. The lettering
+  of heights and compass points was only checked by eye.
 
 **A viewpoint is rejected if a distant sampled one looks nearly identical.** The game samples 216
 spots, at every fifth degree and three distances. "Distant" is 1 km or more. "Nearly identical" is
 when two silhouettes, laid over each other, share at least 85% of the area that either covers.
 - Proved: no puzzle has such a twin, and an island is refused only if every viewpoint that's offered
   has one. The percentage follows that formula.
-- Only tested: tracing the skylines, measuring the distances, and that the samples cover the open
-  water. If an island is refused, another is raised, and it isn't proved that this ends.
+- Only tested: tracing the skylines and measuring the distances, each against a plain model, and
+  that the samples cover the open water.
+
+**The search for a fair island ends.** If an island is refused, another is raised, which about one
+steaming puzzle in 3,000 needs. After eight refusals, the leg borrows its island from voyage 7.
+- Proved: the search always ends, and raises at most one island more than its limit of eight.
+- Only tested: that voyage 7's islands are fair, on all five legs. That's also checked on any call
+  that borrows one, which would panic before it gave an unfair puzzle.
 
 **If an island steams, summit 1 can be seen in its sketch.** A cooled island may hide it. In practice
-or a reveal, the plume rises from behind any ground that hides summit 1.
-- Proved: on a leg that steams, summit 1 isn't hidden from the true spot, as the caption judges that.
-- Only tested: that judgment, where the plume is drawn, and that a sample of shared links still lead
-  to the same islands and spots.
+or a reveal, the plume rises from behind any ground that hides summit 1. A summit is hidden if nearer
+ground covers it and 8 m of sky above it, where the ground is sampled every 12.5 m.
+- Proved: a summit counts as hidden just when one of those samples covers it, and on a leg that
+  steams, none covers summit 1 from the spot that the puzzle chooses.
+- Only tested: where the samples lie, and that they miss little of a crest. Also that a plume is
+  drawn at summit 1 on just the legs that steam, and that a sample of shared links still lead to the
+  same islands and spots.
 
 **Each summit keeps its number throughout the reveal.**
 - Proved: summits are numbered from the highest down, and from every spot, the list of sightings
-  has every summit with that same number.
-- Only tested: finding the summits, which ones are hidden, and where their badges are drawn. The
-  tests know a badge by its color. Words and figures on a canvas were only checked by eye.
+  has every summit with that same number. The chart and the view each ask for one badge for every
+  summit that they're given, and each badge asks for its own summit's number as its figure. On the
+  chart, a badge is put at its summit's place.
+- Only tested: what reaches the canvas, and where the view puts its badges. On islands of three,
+  five and six summits, at five points of a passage, the tests read each badge's figure by its
+  shape, along with its color and whether it's hollow. They know the figures of DejaVu Sans and of
+  Liberation Sans, so another system font may need its own in site/src/figures.tests.
+
+**The glimpse, the score and the reveal all use one true spot.** The first look saves that spot with
+the voyage, so it holds even if a reload brings a newer page that would choose another. A voyage that
+an older page saved between a glimpse and its anchor has no such spot, and takes the puzzle's. The
+island itself isn't saved, and is raised again from the voyage's number.
+- Proved: the first look fixes the spot, nothing that a voyage does afterward moves it, and the guess
+  is scored against it.
+- Only tested: saving and loading it, and that the page shows the glimpse and the reveal from it.
+  That last is checked after every event of every page test.
 
 **The boat sails from the guess to the true spot.**
 - Proved: its course starts at one, ends at the other, takes the shorter way round, and stays 2.6 to
@@ -70,20 +96,30 @@ or a reveal, the plume rises from behind any ground that hides summit 1.
 - Only tested: that "offshore" begins 2.1 km out, that the page plays that course, and that the
   skyline follows the boat.
 
-**Whatever a clue says is true of the two views.** The clue is the first of these that applies: the
-island's size, two summits' order, a hidden summit, a gap between summits, and how tall a summit
-looks, which is its height over its distance. The last names the summit, of those that show in both
-views, whose look changes by the greatest ratio, if that's 1.1 or more. A tie goes to the lower
-number. Failing all those, the summits "stand much the same". That allows for two that are nearly in
-line to trade places, and for all of them to shift across the view together.
-- Only tested: by examples, and against a separate, plain model for 4,800 pairs of spots.
+**Whatever a clue says is true of the two views.** A guess within 150 m only gets praise. Otherwise
+the clue is the first of these that applies: the island's size, two summits' order, a hidden summit,
+a gap between summits, and how tall a summit looks, which is its height over its distance. The last
+names the summit, of those that show in both views, whose look changes by the greatest ratio, if
+that's 1.1 or more. A tie goes to the lower number. Failing all those, the summits "stand much the
+same". That allows for two that are nearly in line to trade places, and for all of them to shift
+across the view together.
+- Proved: the clue is of the first kind that applies, by the limits in site/src/rules/clue.stet. The
+  summits that it names are in that order, hidden, farther apart or taller in the two lists of
+  sightings, just as it says. "Closer in" and "farther out" are true of the two spots. "Much the
+  same" is only said when no other clue applies.
+- Only tested: each clue's words, which summits it names when several would do, and working out
+  where a summit appears and how tall it looks. So are the remarks that go with a clue: that the
+  guess had the right side, that the island looks larger or smaller, and that the sailor was nearer
+  to a summit or farther from it. The tests are examples, and a separate, plain model for 4,800
+  pairs of spots.
 
-**The scoring is fair.**
-- Proved: an island allows two looks, and one guess after at least one of them. Looking, guessing
-  and sailing on never change an earlier guess. An island scores from 0 to 100, and neither a
-  smaller miss nor fewer looks ever scores less.
-- Only tested: the exact points and totals, the glimpse's length, links and reloads, and that
-  placing the boat gives nothing away.
+**The scoring is fair.** A miss is measured to the nearest 10 m.
+- Proved: an island allows two looks, and one guess after at least one of them. Nothing that a
+  voyage does changes an earlier guess. A miss of up to 150 m gets 100 points, each 25 m or part of
+  it beyond that costs one, a second look costs 15, and no island scores under 0. The total is their
+  sum. Neither a smaller miss nor fewer looks ever scores less.
+- Only tested: measuring the miss, the figures that the page shows, each glimpse's length, links and
+  reloads, and that placing the boat gives nothing away.
 
 ## Stet's parts
 
