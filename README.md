@@ -58,7 +58,7 @@ when two silhouettes, laid over each other, share at least 85% of the area that 
 
 **The search for a fair island ends.** If an island is refused, another is raised, which about one
 steaming puzzle in 3,000 needs. After eight refusals, the leg borrows its island from voyage 7.
-- Proved: the search always ends, and raises at most one island more than its limit of eight.
+- Proved: the search always ends, and raises at most one island more than its limit.
 - Only tested: that voyage 7's islands are fair, on all five legs. That's also checked on any call
   that borrows one, which would panic before it gave an unfair puzzle.
 
@@ -72,10 +72,10 @@ ground covers it and 8 m of sky above it, where the ground is sampled every 12.5
   same islands and spots.
 
 **Each summit keeps its number throughout the reveal.**
-- Proved: summits are numbered from the highest down, and from every spot, the list of sightings
-  has every summit with that same number. The chart and the view each ask for one badge for every
-  summit that they're given, and each badge asks for its own summit's number as its figure. On the
-  chart, a badge is put at its summit's place.
+- Proved: summits are numbered once each, from the highest down, and from every spot, the list of
+  sightings has every summit with that same number. The chart and the view each ask for one badge
+  for every summit that they're given, and each badge asks for its own summit's number as its
+  figure. On the chart, a badge is put at its summit's place.
 - Only tested: what reaches the canvas, and where the view puts its badges. On islands of three,
   five and six summits, at five points of a passage, the tests read each badge's figure by its
   shape, along with its color and whether it's hollow. They know the figures of DejaVu Sans and of

@@ -53,6 +53,11 @@ pub fn Island.new(take terrain: Terrain) -> Island {
     }
   }
 
+  // No summit has two numbers.
+  claim every j in 0..result.summits.size {
+    every i in 0..j { result.summits[i].node != result.summits[j].node }
+  }
+
   var tops = find_tops(terrain)
   tops.sort_by(node => -terrain.height(node))
   var summits = List<Summit>()
@@ -67,6 +72,9 @@ pub fn Island.new(take terrain: Terrain) -> Island {
 
 fn find_tops(terrain: Terrain) -> List<Node> {
   claim every node: Node { result.has(node) == is_top(terrain, node) }
+  claim every j in 0..result.size {
+    every i in 0..j { result[i] != result[j] }
+  }
 
   var tops = List<Node>()
   for north in -reach..reach + 1 {
