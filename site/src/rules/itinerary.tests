@@ -42,6 +42,15 @@ test "a steaming island whose first fair spot hides summit 1 is sketched from an
   expect not sightings_from(puzzle.island, puzzle.answer)[0].is_hidden()
 }
 
+test "a steaming island isn't sketched from where another peak only just covers summit 1" {
+  (number, leg, spot) = each(
+    (1756, Leg.second, spot_at(270, range: 3300)),
+    (1130, Leg.first, spot_at(130, range: 2700)),
+  )
+  puzzle = puzzle_for(u32(number), leg)
+  expect puzzle.answer != spot and sightings_from(puzzle.island, spot)[0].is_hidden()
+}
+
 test "a cooled island may hide summit 1" {
   puzzle = puzzle_for(16, :third)
   expect puzzle.answer == spot_at(350, range: 3300)

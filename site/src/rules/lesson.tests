@@ -2,6 +2,7 @@ import random
 import ./eruption { erupt }
 import ./itinerary { VoyageNumber, puzzle_for }
 import ./shapes { Cone, island_of, spot_at, twin_peaks }
+import ./sighting { sightings_from }
 import ./truths { true_clues }
 import ./waters { Spot }
 
@@ -25,6 +26,14 @@ test "a summit that shows in only one of the views is pointed out" {
   expect lesson(spot_at(200), spot_at(270))
     .starts_with("In the sketch, nearer ground hides summit 2.")
   expect lesson(spot_at(270), spot_at(200)).starts_with("Summit 2 can be seen in the sketch.")
+}
+
+// From this guess, summit 1 is the nearest peak and fills the middle of the view.
+test "a summit that's in plain view isn't said to be hidden by its own shoulder" {
+  puzzle = puzzle_for(122, :fourth)
+  fix = Fix { guess: spot_at(320), answer: puzzle.answer, looks: 1 }
+  expect not lesson_for(puzzle.island, fix).starts_with("Summit 1 can be seen in the sketch.")
+  expect not sightings_from(puzzle.island, fix.guess)[0].is_hidden()
 }
 
 test "with the order right, the clue is the gap" {
