@@ -13,7 +13,7 @@ pub data Sighting { summit: Summit, across: F64, rise: F64, blocked_at: F64? }
 
 pub fn Sighting.is_hidden(self) -> Bool { @blocked_at is not none }
 
-// Whether any sample of the ground on the way to a summit covers it, and 8 m of sky above it.
+// Whether any sample of the ground that's over 350 m short of a summit looks higher than it does.
 pub spec fn is_covered(terrain: Terrain, spot: Spot, summit: Summit) -> Bool {
   toward = summit.node.point() - spot.point()
   ray = Ray { eye: spot.point(), heading: toward / toward.length() }
@@ -22,7 +22,7 @@ pub spec fn is_covered(terrain: Terrain, spot: Spot, summit: Summit) -> Bool {
 
 spec fn covers(terrain: Terrain, ray: Ray, distance: F64, height: Int) -> Bool {
   any step in 0..ray.samples().count {
-    ray.rise_at(terrain, step, distance) * distance > F64(height) + 8.0
+    ray.rise_at(terrain, step, distance - 350.0) > F64(height) / distance
   }
 }
 

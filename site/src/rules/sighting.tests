@@ -1,5 +1,7 @@
 import random
 import ./eruption { erupt }
+import ./puzzle { sampled_spots }
+import ./sight { Ground, ray_across }
 import ./shapes { spot_at, twin_peaks }
 
 test "two peaks change order round the coast, and the high one hides the low one" {
@@ -35,4 +37,44 @@ test "a summit is hidden just when a straight line to it runs into the ground" {
       expect if seen.is_hidden() { covered > 7.0 } else { covered < 16.0 }
     }
   }
+}
+
+// Takes the land that's painted where a summit's top would be, and gives the depth of the deepest
+// valley between the two. It's 0 if nothing is painted in front of the top.
+fn valley_behind_cover(terrain: Terrain, spot: Spot, seen: Sighting) -> F64 {
+  ray = ray_across(spot, seen.across)
+  distance = (seen.summit.node.point() - spot.point()).length()
+  var cover: Ground? = none
+  ray.walk(terrain, ground => {
+    if cover is none and ground.distance < distance and ground.rise > seen.rise { cover = ground }
+  })
+
+  var meters = cover?.distance else distance, highest = 0.0, deepest = 0.0
+  while meters < distance {
+    height = terrain.height_at(ray.at(meters))
+    highest = max(highest, height)
+    deepest = max(deepest, highest - height)
+    meters += 10.0
+  }
+
+  deepest
+}
+
+// This tells one hill from another as a walker would, by the valley between them. A dip of 5 to
+// 50 m could be called either way.
+test "a summit is hidden if another hill is painted over it, and never by its own slopes" {
+  set_time_limit(2m)
+  seed = each(0..12)
+  var rng = random.new(seed)
+  island = erupt(edit rng, 3 + seed % 4)
+  var wrongly_shown = List<(Int, Spot)>(), wrongly_hidden = List<(Int, Spot)>()
+  for spot in sampled_spots {
+    for seen in sightings_from(island, spot) {
+      valley = valley_behind_cover(island.terrain, spot, seen)
+      if valley > 50.0 and not seen.is_hidden() { wrongly_shown.push((seen.summit.number, spot)) }
+      if valley < 5.0 and seen.is_hidden() { wrongly_hidden.push((seen.summit.number, spot)) }
+    }
+  }
+
+  expect (wrongly_shown, wrongly_hidden) == ([], [])
 }
