@@ -63,13 +63,15 @@ steaming puzzle in 3,000 needs. After eight refusals, the leg borrows its island
   that borrows one, which would panic before it gave an unfair puzzle.
 
 **If an island steams, summit 1 can be seen in its sketch.** A cooled island may hide it. In practice
-or a reveal, the plume rises from behind any ground that hides summit 1. A summit is hidden if nearer
-ground covers it and 8 m of sky above it, where the ground is sampled every 12.5 m.
-- Proved: a summit counts as hidden just when one of those samples covers it, and on a leg that
-  steams, none covers summit 1 from the spot that the puzzle chooses.
-- Only tested: where the samples lie, and that they miss little of a crest. Also that a plume is
-  drawn at summit 1 on just the legs that steam, and that a sample of shared links still lead to the
-  same islands and spots.
+or a reveal, the plume rises from behind any ground that hides summit 1. A summit is hidden if another
+hill covers its top, however slightly. Ground within 350 m of it counts as its own hill. A steaming
+sketch also avoids a spot where that hill covers the top by more than 8 m.
+- Proved: a summit counts as hidden just when a sample of the ground, over 350 m short of it, looks
+  higher. On a leg that steams, none does for summit 1 from the spot that the puzzle chooses.
+- Only tested: that the samples lie 12.5 m apart and miss little of a crest, and that 350 m tells
+  one hill from another as the valleys in the picture do. Also that a plume is drawn at summit 1 on
+  just the legs that steam, and that a sample of shared links still lead to the same islands and
+  spots.
 
 **Each summit keeps its number throughout the reveal.**
 - Proved: summits are numbered once each, from the highest down, and from every spot, the list of

@@ -89,6 +89,9 @@ test heights_and_spot {
   55, :third    => "847, 781, 593, 498 from 150° at 2700 m"
   55, :fifth    => "835, 770, 754, 608, 570, 447 from 265° at 2700 m"
   131, :second  => "895, 790, 581, 536 from 295° at 3300 m"
+  219, :first   => "891, 743, 498 from 180° at 2700 m"
+  476, :second  => "847, 760, 674, 524 from 195° at 2700 m"
+  731, :second  => "836, 781, 630, 462 from 285° at 3000 m"
   970, :first   => "921, 673, 529 from 330° at 2700 m"
   1381, :first  => "855, 685, 579 from 0° at 2700 m"
   3046, :second => "931, 782, 662, 478 from 120° at 2700 m"

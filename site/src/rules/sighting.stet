@@ -4,16 +4,20 @@ import ./sight { Ray, across_of }
 import ./terrain { Terrain }
 import ./waters { Spot }
 
-// A summit counts as seen unless this many meters above it are covered too. Otherwise the rocks
-// just in front of its own top could hide it.
-const clearance = 8.0
+// The ground within this many meters of a summit is its own hill. From sea level that often covers
+// the very top, but the hill is in plain view.
+const own_hill = 350.0
+
+// A plume starts at the very top, so in a sketch, even its own hill may only cover that by this
+// many meters. Shared links depend on this limit.
+const deepest_vent = 8.0
 
 // `blocked_at` is the distance to the crest that hides the summit, if one does.
 pub data Sighting { summit: Summit, across: F64, rise: F64, blocked_at: F64? }
 
 pub fn Sighting.is_hidden(self) -> Bool { @blocked_at is not none }
 
-// Whether any sample of the ground that's over 350 m short of a summit looks higher than it does.
+// Whether any sample of land that's over 350 m short of a summit looks higher than it does.
 pub spec fn is_covered(terrain: Terrain, spot: Spot, summit: Summit) -> Bool {
   toward = summit.node.point() - spot.point()
   ray = Ray { eye: spot.point(), heading: toward / toward.length() }
@@ -22,7 +26,8 @@ pub spec fn is_covered(terrain: Terrain, spot: Spot, summit: Summit) -> Bool {
 
 spec fn covers(terrain: Terrain, ray: Ray, distance: F64, height: Int) -> Bool {
   any step in 0..ray.samples().count {
-    ray.rise_at(terrain, step, distance - 350.0) > F64(height) / distance
+    rise = ray.rise_at(terrain, step, distance - 350.0)
+    rise > 0.0 and rise > F64(height) / distance
   }
 }
 
@@ -40,17 +45,25 @@ pub fn sightings_from(island: Island, spot: Spot) -> List<Sighting> {
   island.summits.map(summit => sight_of(island.terrain, spot, summit))
 }
 
-pub fn shows_highest_summit(island: Island, spot: Spot) -> Bool {
-  island.summits.first() is some(summit) and not sight_of(island.terrain, spot, summit).is_hidden()
+// Whether a plume from the highest summit would be seen to rise from it.
+pub fn shows_vent(island: Island, spot: Spot) -> Bool {
+  summit = island.summits.first() else return false
+  if sight_of(island.terrain, spot, summit).is_hidden() { return false }
+  (ray, distance) = line_to(summit, spot)
+  crest = ray.crest(island.terrain, within: distance) else return true
+  crest.rise * distance <= F64(summit.height) + deepest_vent
+}
+
+// The line of sight to a summit, and how far off that is.
+fn line_to(summit: Summit, spot: Spot) -> (Ray, F64) {
+  toward = summit.node.point() - spot.point()
+  (Ray { eye: spot.point(), heading: toward / toward.length() }, toward.length())
 }
 
 fn sight_of(terrain: Terrain, spot: Spot, summit: Summit) -> Sighting {
-  proved require summit.height >= 0
   claim result.summit == summit and result.is_hidden() == is_covered(terrain, spot, summit)
 
-  toward = summit.node.point() - spot.point()
-  distance = toward.length()
-  ray = Ray { eye: spot.point(), heading: toward / distance }
+  (ray, distance) = line_to(summit, spot)
   Sighting {
     summit,
     across: across_of(spot, summit.node.point()),
@@ -60,26 +73,10 @@ fn sight_of(terrain: Terrain, spot: Spot, summit: Summit) -> Sighting {
 }
 
 fn blocked_at(terrain: Terrain, ray: Ray, distance: F64, height: Int) -> F64? {
-  proved require height >= 0 and not (distance < 0.0)
   claim (result is not none) == covers(terrain, ray, distance, height)
 
-  crest = ray.crest(terrain, within: distance)
-  spec top = F64(height) + 8.0
-  prove every step in 0..ray.samples().count {
-    if ray.rise_at(terrain, step, distance) * distance > top {
-      crest is some(it) and it.rise * distance > top
-    }
-  } by {
-    a_higher_crest_covers_more(
-      crest?.rise else 0.0,
-      ray.rise_at(terrain, step, distance),
-      distance,
-      top,
-    )
-  }
-
-  highest = try crest
-  if highest.rise * distance > F64(height) + clearance { highest.distance } else { none }
+  crest = try ray.crest(terrain, within: distance - own_hill)
+  if crest.rise > F64(height) / distance { crest.distance } else { none }
 }
 
 // Says which summits show, as in "2, 1, 3 (4 is hidden)".
@@ -96,9 +93,4 @@ pub fn left_to_right(sightings: [Sighting]) -> Text {
 
 fn numbers(sightings: [Sighting]) -> Text {
   sightings.map(seen => "{seen.summit.number}").join(", ")
-}
-
-proof fn a_higher_crest_covers_more(crest: F64, other: F64, distance: F64, top: F64) {
-  require crest >= 0.0, not (distance < 0.0), top > 0.0
-  claim if not (other > crest) and other * distance > top { crest * distance > top and crest > 0.0 }
 }

@@ -18,7 +18,7 @@ test "a hidden summit is blocked at the crest in front of it" {
   expect far.rise.is_near(500.0 / 3600.0, 1e-9)
 }
 
-test "a summit is hidden just when a straight line to it runs into the ground" {
+test "a summit is hidden just when a straight line to it runs into ground over 350 m short of it" {
   var rng = random.new(each(0..3))
   island = erupt(edit rng, 6)
   for degrees in 0..360 by 15 {
@@ -28,13 +28,14 @@ test "a summit is hidden just when a straight line to it runs into the ground" {
       var needed = 0.0
       for step in 1..2000 {
         share = F64(step) / 2000.0
+        if (1.0 - share) * (seen.summit.node.point() - eye).length() <= 350.0 { break }
         ground = island.terrain.height_at(eye.mix(seen.summit.node.point(), share))
         needed = max(needed, ground / share)
       }
 
       // The game samples the ground less finely, so it can miss the last few meters of a crest.
       covered = needed - F64(seen.summit.height)
-      expect if seen.is_hidden() { covered > 7.0 } else { covered < 16.0 }
+      expect if seen.is_hidden() { covered > -1.0 } else { covered < 8.0 }
     }
   }
 }
