@@ -40,6 +40,26 @@ test "a reload keeps the score, and doesn't give a look back" {
   expect tab.is_enabled(look_again) and not shows_land(tab)
 }
 
+test "sailing a friend's link doesn't lose the voyage that the tab was on" {
+  set_time_limit(2m)
+  tab = start_voyage()
+  guess(tab, just_off(puzzle_for(today, :first).answer))
+  tab.visit("/?voyage=42")
+  tab.click("Sail voyage 42")
+  tab.back()
+  tab.reload()
+  expect tally(tab) == "Island 1 of 5 · 90 points"
+}
+
+test "today's voyage goes on from where it was, if it's chosen again from the first screen" {
+  set_time_limit(2m)
+  tab = start_voyage()
+  guess(tab, just_off(puzzle_for(today, :first).answer))
+  tab.visit("/")
+  tab.click("Sail today's voyage")
+  expect tally(tab) == "Island 1 of 5 · 90 points"
+}
+
 // This puzzle's spot really did move, from here, when summit 1 had to show in a steaming sketch.
 test "if a puzzle moves after a glimpse, the next look, the score and the reveal keep the old spot" {
   set_time_limit(2m)
