@@ -1,7 +1,9 @@
 import json
-import test_tabs { css, open_blank_tab, wait }
-import ./rules/itinerary { puzzle_for }
+import random
+import test_tabs { BrowserTab, css, open_blank_tab, wait }
+import ./rules/itinerary { VoyageNumber, puzzle_for }
 import ./rules/shapes { spot_at }
+import ./rules/voyage { Voyage }
 import ./steps {
   follow_link, place_boat, caption, guess, heading, just_off, look_again, open_game, shows_land,
   shows_view_from, start_voyage, tally, today,
@@ -58,6 +60,52 @@ test "today's voyage goes on from where it was, if it's chosen again from the fi
   tab.visit("/")
   tab.click("Sail today's voyage")
   expect tally(tab) == "Island 1 of 5 · 90 points"
+}
+
+// Comes to a voyage by its link, or to today's by the first screen, and sails it if asked to.
+fn come_to(tab: BrowserTab, number: VoyageNumber, by_link: Bool) {
+  tab.visit(if by_link { "/?voyage={number}" } else { "/" })
+  tab.set_frame_rate(4)
+  button = if by_link { "Sail voyage {number}" } else { "Sail today's voyage" }
+  if tab.is_visible(button) { tab.click(button) }
+}
+
+// Makes the next move on the page and in the model.
+fn play_on(tab: BrowserTab, edit trip: Voyage) {
+  answer = puzzle_for(trip.number, trip.leg()).answer
+  if trip.is_revealed {
+    tab.click("Next island")
+    expect trip.sail_on()
+  } else if trip.is_guessing() {
+    place_boat(tab, just_off(answer))
+    tab.click("Drop anchor")
+    expect trip.anchor(just_off(answer), answer)
+  } else {
+    tab.click("Take a look")
+    expect trip.look(answer)
+  }
+}
+
+test "however a tab goes between voyages, each is just as it was, unless the player left it" {
+  set_time_limit(5m)
+
+  // Between them, these seeds come back by both routes, and both after leaving and without it.
+  var rng = random.new(each(2, 3)), trips = Map<VoyageNumber, Voyage>()
+  tab = open_blank_tab()
+  for _ in 0..9 {
+    number = u32([today, 42, 43][rng.below(3)])
+    come_to(tab, number, number != today or rng.below(2) == 0)
+    edit trip = trips.get_or_insert(number, Voyage(number))
+    expect tally(tab) == "Island {trip.leg().number()} of 5 · {90 * trip.log.size} points"
+    expect tab.is_visible("Drop anchor") == trip.is_guessing()
+    expect tab.is_visible("Next island") == trip.is_revealed
+    play_on(tab, edit trip)
+    if rng.below(5) == 0 {
+      tab.click("Leave the voyage")
+      tab.click("Leave")
+      trip = Voyage(number)
+    }
+  }
 }
 
 // This puzzle's spot really did move, from here, when summit 1 had to show in a steaming sketch.
