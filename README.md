@@ -24,7 +24,9 @@ one has only been tried in Chromium.
 
 Today's voyage is the same for everyone on that date, and a voyage's address leads a friend to the
 same islands. A reload keeps your score and the looks that you've used, but not a boat that hasn't
-anchored. Closing the tab forgets them. A glimpse pauses while the tab is hidden.
+anchored. A tab keeps them for every voyage that it has sailed, so coming back to one takes it up
+where it was, even if it's over. Leaving a voyage forgets that one, and closing the tab forgets them
+all. A glimpse pauses while the tab is hidden.
 
 On a narrow screen, the chart shrinks in a reveal to make room for the result and the whole clue. At
 390 by 800, those are in sight with the view, the chart and the buttons. While any of a reveal's words
@@ -91,6 +93,12 @@ island itself isn't saved, and is raised again from the voyage's number.
   is scored against it.
 - Only tested: saving and loading it, and that the page shows the glimpse and the reveal from it.
   That last is checked after every event of every page test.
+
+**Sailing one voyage never loses another.**
+- Proved: keeping or forgetting a voyage leaves every other one in the tab as it was.
+- Only tested: that the page keeps each move, and takes a voyage up again by its link, by Back or
+  from the first screen. A test's Back always loads the page afresh, so it was only checked by hand
+  that a page which the browser wakes from its cache catches up with later moves.
 
 **The boat sails from the guess to the true spot.**
 - Proved: its course starts at one, ends at the other, takes the shorter way round, and stays 2.6 to

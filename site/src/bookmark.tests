@@ -108,6 +108,15 @@ test "however a tab goes between voyages, each is just as it was, unless the pla
   }
 }
 
+test "going back to an earlier page of a voyage doesn't undo a guess" {
+  set_time_limit(2m)
+  tab = start_voyage()
+  come_to(tab, today, false)
+  guess(tab, just_off(puzzle_for(today, :first).answer))
+  tab.back()
+  expect tally(tab) == "Island 1 of 5 · 90 points"
+}
+
 // This puzzle's spot really did move, from here, when summit 1 had to show in a steaming sketch.
 test "if a puzzle moves after a glimpse, the next look, the score and the reveal keep the old spot" {
   set_time_limit(2m)

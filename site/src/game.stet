@@ -73,10 +73,6 @@ tested claim if @stage is :waiting | :guessing {
   @sightings.is_empty() and (@eye is none or @glimpse_left is not none)
 }
 
-pub fn set_sail(number: VoyageNumber) { take_up(Voyage(number)) }
-
-pub fn set_sail_anywhere() { set_sail(u32(Random.below(1_000_000))) }
-
 pub fn take_up(take voyage: Voyage) {
   @trip = voyage
   clear_the_deck()

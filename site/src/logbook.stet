@@ -81,7 +81,7 @@ pub view Logbook(trip: Voyage, on.close) {
     </data_table.Table>
     <p class="muted">"Choose an island to sail its passage again."</p>
     <div class="row">
-      <button class="primary" on.click={game.set_sail_anywhere()}>
+      <button class="primary" on.click={bookmark.set_sail_anywhere()}>
         <Icon name={icons.dices}/>"New voyage"
       </button>
       <button on.click={await copy_challenge(trip)}>

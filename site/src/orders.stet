@@ -36,17 +36,17 @@ view Welcome() {
   </p>
   <div class="row">
     if bookmark.linked_voyage is some(number) {
-      <button class="primary" on.click={game.set_sail(number)}>
+      <button class="primary" on.click={bookmark.set_sail(number)}>
         <Icon name={icons.link}/>"Sail voyage {number}"
       </button>
     }
     <button
       class.primary={bookmark.linked_voyage is none}
-      on.click={game.set_sail(todays_voyage())}
+      on.click={bookmark.set_sail(todays_voyage())}
     >
       <Icon name={icons.sailboat}/>"Sail today's voyage"
     </button>
-    <button on.click={game.set_sail_anywhere()}>
+    <button on.click={bookmark.set_sail_anywhere()}>
       <Icon name={icons.dices}/>"Random voyage"
     </button>
   </div>
