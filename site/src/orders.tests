@@ -102,6 +102,20 @@ test "an island can be played with the keys alone, and a second Enter changes no
   expect tab.is_visible("Next island") and tally(tab) == before
 }
 
+test "holding Enter on the second look doesn't drop the anchor" {
+  set_time_limit(2m)
+  tab = start_voyage()
+  tab.click("Take a look")
+  place_boat(tab, spot_at(90))
+  wait(11s)
+  tab.focus(look_again)
+  tab.key_down("enter")
+  wait(600ms)
+  tab.key_repeat("enter")
+  tab.key_up("enter")
+  expect heading(tab) == "Where was this sketched?" and shows_land(tab)
+}
+
 test "the steam rises from summit 1, as the page says" {
   tab = start_voyage()
   expect tab.has_text(css(".orders"), "Summit 1 is still steaming")
