@@ -1,9 +1,9 @@
-import test_tabs { css, role, wait }
+import test_tabs { BrowserTab, css, role, wait }
 import ./rules/itinerary { puzzle_for }
 import ./rules/shapes { spot_at }
 import ./steps {
-  caption, chart_color, guess, has_pin, heading, just_off, look_again, place_boat, shows_land,
-  shows_view_from, start_voyage, tally, today, wait_for_frame,
+  at_island, open_game, resume, caption, chart_color, guess, has_pin, heading, just_off, look_again,
+  place_boat, shows_land, shows_view_from, start_voyage, tally, today, wait_for_frame,
 }
 
 with test_tabs
@@ -114,6 +114,47 @@ test "holding Enter on the second look doesn't drop the anchor" {
   tab.key_repeat("enter")
   tab.key_up("enter")
   expect heading(tab) == "Where was this sketched?" and shows_land(tab)
+}
+
+type Slip = held | doubled
+
+// Presses Enter on a button too long or twice, which has to leave the voyage as the first press
+// did.
+fn press_clumsily(tab: BrowserTab, button: Str, slip: Slip) {
+  tab.focus(button)
+  tab.key_down("enter")
+  meant = tab.stored(:tab, "voyage")
+  match slip {
+    :held => {
+      wait(1s)
+      tab.key_repeat("enter")
+      tab.key_up("enter")
+    }
+    :doubled => {
+      tab.key_up("enter")
+      wait(300ms)
+      tab.press("enter")
+    }
+  }
+
+  wait(1s)
+  expect tab.stored(:tab, "voyage") == meant
+}
+
+test "on any button that moves a voyage on, a held or doubled Enter does no more than one press" {
+  set_time_limit(3m)
+  slip = each(Slip.all)
+  press_clumsily(open_game("/"), "Sail today's voyage", slip)
+
+  tab = resume(at_island(7, :fourth))
+  for button in [
+    "Take a look", "Drop anchor", "Next island", "Take a look", look_again, "Drop anchor",
+    "Open the logbook", "New voyage", "Leave the voyage",
+  ] {
+    if button == look_again { wait(6s) }
+    if button == look_again or button == "Drop anchor" { place_boat(tab, spot_at(90)) }
+    press_clumsily(tab, button, slip)
+  }
 }
 
 test "the steam rises from summit 1, as the page says" {
