@@ -18,7 +18,21 @@ pub const helm_keys = [
   Command { id: Order.anchor, label: "Drop anchor", keys: "enter" },
 ]
 
-fn obey(order: Order) {
+// A second press this soon after the first is taken for a slip.
+const double_press = 500ms
+
+// Gives the chart the focus, so that the arrow keys are ready. While this runs, an Enter is still
+// meant for the button that was pressed, unless the player steers first.
+pub action take_the_helm() {
+  restart if running
+
+  Window.focus("chart")
+  await sleep(double_press)
+}
+
+fn obey(order: Order, is_held: Bool) {
+  if order == :anchor and (is_held or take_the_helm.running) { return }
+  take_the_helm.stop()
   match order {
     :clockwise => game.nudge(clockwise: 25)
     :counterclockwise => game.nudge(clockwise: -25)
@@ -29,6 +43,7 @@ fn obey(order: Order) {
 }
 
 fn steer_toward(event: PointerEvent) {
+  take_the_helm.stop()
   game.steer_to(Spot.nearest_to(point_at(event.x / event.width, event.y / event.height)))
 }
 
@@ -87,7 +102,7 @@ view Chart() {
     role="application"
     aria-label="Survey chart. The arrow keys move the boat."
     tabindex="0"
-    on.keydown={if @listener.press(event, helm_keys) is some(order) { obey(order) }}
+    on.keydown={if @listener.press(event, helm_keys) is some(order) { obey(order, event.repeat) }}
     on.pointerdown={
       if event.button != 0 { return }
       @held_by = event.id

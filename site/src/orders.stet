@@ -2,6 +2,7 @@
 import icons { Icon }
 import locale
 import ./bookmark
+import ./chart_table
 import ./game
 import ./reveal { Reveal }
 import ./rules/itinerary { VoyageNumber, island_name }
@@ -52,16 +53,16 @@ view Welcome() {
   </div>
 }
 
-// The chart gets the focus, so that the arrow keys are ready.
 fn look() {
   game.look()
-  Window.focus("chart")
+  chart_table.take_the_helm()
 }
 
 view Approach() {
   live leg = game.island_id.leg
 
-  <h2>"{island_name(game.island_id.voyage, @leg)} lies in the fog"</h2>
+  // The heading takes the focus, and not the button, so a second Enter can't use up the look.
+  <h2 tabindex="-1" autofocus>"{island_name(game.island_id.voyage, @leg)} lies in the fog"</h2>
   <p>
     "Study the chart for as long as you like. When you look, the fog will lift for "
     <strong>"{@leg.glimpse_seconds} seconds"</strong>". "
@@ -72,7 +73,7 @@ view Approach() {
     }
   </p>
   <div class="row">
-    <button class="primary" autofocus on.click={look()}>
+    <button class="primary" on.click={look()}>
       <Icon name={icons.eye}/>"Take a look"
     </button>
   </div>

@@ -93,7 +93,7 @@ test "the next island starts in fog with no boat, even if the last glimpse was c
 
 test "an island can be played with the keys alone, and a second Enter changes nothing" {
   tab = start_voyage()
-  for key in ["enter", "left", "left", "down"] { tab.press(key) }
+  for key in ["tab", "enter", "left", "left", "down"] { tab.press(key) }
   expect tab.is_visible("Your boat is in the south (182°), 3.1 km out.")
   tab.press("enter")
   before = tally(tab)
@@ -114,6 +114,18 @@ test "holding Enter on the second look doesn't drop the anchor" {
   tab.key_repeat("enter")
   tab.key_up("enter")
   expect heading(tab) == "Where was this sketched?" and shows_land(tab)
+}
+
+test "after a second look, a fresh Enter still drops the anchor" {
+  set_time_limit(2m)
+  tab = start_voyage()
+  tab.click("Take a look")
+  place_boat(tab, spot_at(90))
+  wait(11s)
+  tab.press_in(look_again, "enter")
+  wait(600ms)
+  tab.press("enter")
+  expect tab.is_visible("Next island")
 }
 
 type Slip = held | doubled
