@@ -174,3 +174,13 @@ test "leaving asks first, and then forgets the voyage and its glimpse" {
   tab.visit("/?voyage={today}")
   expect tab.is_visible("Sail voyage {today}")
 }
+
+// The site may be in any folder. A test can only serve it at the top, so this names the file.
+test "leaving a voyage keeps the path that the page was opened at" {
+  set_time_limit(2m)
+  tab = open_game("/index.html?voyage=42")
+  tab.click("Sail voyage 42")
+  tab.click("Leave the voyage")
+  tab.click("Leave")
+  expect tab.address() == "/index.html"
+}
