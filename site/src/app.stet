@@ -1,4 +1,5 @@
 import icons { Icon }
+import router
 import site
 import widgets/dialog
 import widgets/toasts
@@ -12,6 +13,9 @@ import ./orders { Orders }
 import ./rules/itinerary { leg_count }
 
 const config = site.Config { base: "./" }
+
+// The site may be in any folder, so replacing the address mustn't change its path.
+claim before router.replace(to) { to.as_str().starts_with("?") }
 
 view Page() {
   <main class="light" class.revealing={game.stage is :revealed(_)}>
