@@ -10,7 +10,7 @@ one has only been tried in Chromium.
     stet run --watch                 # serves the page, and needs Node 22.15 or later
     stet prove --thorough            # proves the claims
     stet test --thorough --scripts   # runs the tests, and needs Chromium
-    stet release                     # writes the site to site/dist
+    stet release                     # writes the site to site/dist, which works in any folder
 
 ## How to play
 

@@ -45,5 +45,5 @@ pub fn abandon_voyage() {
   number = game.trip?.number else return
   game.return_to_practice()
   @saved.change(it => it.forget(number))
-  router.replace("/")
+  router.replace("?")
 }
