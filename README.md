@@ -12,6 +12,20 @@ one has only been tried in Chromium.
     stet test --thorough --scripts   # runs the tests, and needs Chromium
     stet release                     # writes the site to site/dist, which works in any folder
 
+## Open questions for the owner
+
+1. **How much of a steaming summit has to show?** Today, any of it will do. On voyage 59's second
+   island, summit 1 clears the hill in front by under a meter, so the steam seems to be summit 3's.
+   About one steaming sketch in 125 clears by under 10 m, which is a pixel or so. Asking for more
+   would move those puzzles' spots, and people share links to them.
+2. **Should twins be sought between the samples?** The spec asks only for sampled spots. In about a
+   quarter of puzzles, an unsampled spot 1 km or more away shares 85% to 90% of the sketch. On voyage
+   72's fourth island, a guess at 295°, 2.8 km out, matches 89% and is 5,480 m off. Closer samples
+   would move many puzzles.
+3. **Should a clue say that the summits have all shifted?** On voyage 152's second island, a guess at
+   252.5°, 2.6 km out, is 2,140 m off. Its one visible summit is 8° from where the sketch has it, and
+   the clue is "much the same". About one puzzle in 60 can say that of a miss of 1 km or more.
+
 ## How to play
 
 1. **Practice.** Drag the boat round the first island, and the view follows it.
@@ -67,8 +81,9 @@ steaming puzzle in 3,000 needs. After eight refusals, the leg borrows its island
 
 **If an island steams, summit 1 can be seen in its sketch.** A cooled island may hide it. In practice
 or a reveal, the plume rises from behind any ground that hides summit 1. A summit is hidden if another
-hill covers its top, however slightly. Ground within 350 m of it counts as its own hill. A steaming
-sketch also avoids a spot where that hill covers the top by more than 8 m.
+hill covers its top, however slightly. Ground within 350 m of it counts as its own hill, so on a rare
+island, a longer ridge can hide its own summit. A steaming sketch also avoids a spot where summit 1's
+own hill covers its top by more than 8 m.
 - Proved: a summit counts as hidden just when a sample of the ground, over 350 m short of it, looks
   higher. On a leg that steams, none does for summit 1 from the spot that the puzzle chooses.
 - Only tested: that the samples lie 12.5 m apart and miss little of a crest, and that 350 m tells
