@@ -38,11 +38,16 @@ test "at 390 by 800, a clue is in sight with the result, the view, the chart and
 }
 
 test "at 390 by 800, a long clue is in sight too, on an island of six summits" {
+  set_time_limit(2m)
+  (degrees, clue) = each(
+    (80, "In the sketch, summit 2 is left of 1."),
+    (100, "Summit 2 can be seen in the sketch."),
+  )
   tab = resume(at_island(7, :fifth))
   tab.resize(390, 800)
-  guess(tab, spot_at(100))
+  guess(tab, spot_at(degrees))
   wait_for_frame()
-  expect tab.has_text(css(".lesson"), "In the sketch, summit 3 is left of 1.")
+  expect tab.has_text(css(".lesson"), clue)
   expect_whole_reveal(tab)
 }
 
@@ -75,7 +80,7 @@ fn varied_fixes(number: VoyageNumber) -> List<Fix> {
 test "at 390 by 800, clues of every length fit under a result that counts a second look" {
   set_time_limit(3m)
   fixes = varied_fixes(7)
-  expect fixes.size == 6
+  expect fixes.size == 7
   for fix in fixes {
     var trip = at_island(7, :fifth)
     expect trip.look(fix.answer) and trip.look(fix.answer)
@@ -91,7 +96,7 @@ test "at 390 by 800, clues of every length fit under a result that counts a seco
 test "on any narrow screen, the page says that there's more to read just when there is" {
   set_time_limit(3m)
   tab = resume(at_island(7, :fifth))
-  guess(tab, spot_at(100))
+  guess(tab, spot_at(80))
   tab.type(css(".passage input"), "1000")
   for (width, height) in [
     (390, 780), (390, 720), (390, 664), (360, 600), (320, 480), (568, 320), (768, 1024),
