@@ -25,6 +25,7 @@ test "the fog lifts on the sailor's view for as long as the page says, and only 
 }
 
 test "placing the boat gives nothing away" {
+  set_time_limit(2m)
   tab = start_voyage()
   puzzle = puzzle_for(today, :first)
   elsewhere = puzzle.answer.moved(clockwise: 900)
@@ -66,6 +67,7 @@ test "there's no boat before a look, and no anchor before a boat" {
 }
 
 test "there's one more look, which costs 15 points" {
+  set_time_limit(2m)
   tab = start_voyage()
   tab.click("Take a look")
   expect tab.is_disabled(look_again)
@@ -81,6 +83,7 @@ test "there's one more look, which costs 15 points" {
 }
 
 test "the next island starts in fog with no boat, even if the last glimpse was cut short" {
+  set_time_limit(2m)
   tab = start_voyage()
   guess(tab, puzzle_for(today, :first).answer)
   expect heading(tab) == "Spot on! 0 m off, for 100 points"

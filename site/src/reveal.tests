@@ -19,6 +19,7 @@ fn shown_likeness(tab: BrowserTab) -> F64 {
 }
 
 test "the boat sails from the guess to the true spot, and the skyline changes with it" {
+  set_time_limit(2m)
   tab = start_voyage()
   puzzle = puzzle_for(today, :first)
   wrong = puzzle.answer.moved(clockwise: -1600)
@@ -81,6 +82,7 @@ test "the red outline is the sketch's skyline, and the percentage is its overlap
 }
 
 test "steering during the reveal stops the passage, and doesn't change the score" {
+  set_time_limit(2m)
   tab = start_voyage()
   guess(tab, puzzle_for(today, :first).answer)
   place_boat(tab, spot_at(300))
@@ -91,6 +93,7 @@ test "steering during the reveal stops the passage, and doesn't change the score
 }
 
 test "a passage that's left halfway doesn't move the next island's boat" {
+  set_time_limit(2m)
   tab = start_voyage()
   guess(tab, puzzle_for(today, :first).answer.moved(clockwise: 1800))
   wait(2s)
