@@ -32,8 +32,8 @@ one has only been tried in Chromium.
 2. **Take a look.** A voyage has five islands. The fog lifts for 10 seconds on the first, and for 6
    on the last. A second look costs 15 points.
 3. **Place your boat** in the ring of darker water, by pointer or arrow keys, and drop anchor. A
-   guess within 150 m gets 100 points, and every 25 m beyond that costs one. An Enter that's held
-   down or pressed twice on a button never goes on to take a look or drop anchor.
+   guess within 150 m gets 100 points, and every 25 m beyond that costs one. On a button, a held
+   Enter or a quick second one doesn't go on to take a look or drop anchor.
 4. **Watch the reveal.** It names a clue that you missed. You can scrub through the passage, or
    steer anywhere to compare the view with the sketch's red outline.
 
