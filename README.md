@@ -12,19 +12,19 @@ one has only been tried in Chromium.
     stet test --thorough --scripts   # runs the tests, and needs Chromium
     stet release                     # writes the site to site/dist, which works in any folder
 
-## Open questions for the owner
+## Limits
 
-1. **How much of a steaming summit has to show?** Today, any of it will do. On voyage 59's second
-   island, summit 1 clears the hill in front by under a meter, so the steam seems to be summit 3's.
-   About one steaming sketch in 125 clears by under 10 m, which is a pixel or so. Asking for more
-   would move those puzzles' spots, and people share links to them.
-2. **Should twins be sought between the samples?** The spec asks only for sampled spots. In about a
-   quarter of puzzles, an unsampled spot 1 km or more away shares 85% to 90% of the sketch. On voyage
-   72's fourth island, a guess at 295°, 2.8 km out, matches 89% and is 5,480 m off. Closer samples
-   would move many puzzles.
-3. **Should a clue say that the summits have all shifted?** On voyage 152's second island, a guess at
-   252.5°, 2.6 km out, is 2,140 m off. Its one visible summit is 8° from where the sketch has it, and
-   the clue is "much the same". About one puzzle in 60 can say that of a miss of 1 km or more.
+- **No puzzle's island or spot may change,** since people share links to them. An island isn't saved,
+  and is raised again from the voyage's number.
+- **Any part of a steaming summit is enough.** On voyage 59's second island, summit 1 clears the hill
+  in front by under a meter, so the steam seems to be summit 3's. About one steaming sketch in 125
+  clears by under 10 m, which is a pixel or so.
+- **Twins are sought only among the sampled spots.** In about a quarter of puzzles, an unsampled spot
+  1 km or more away shares 85% to 90% of the sketch. On voyage 72's fourth island, a guess at 295°,
+  2.8 km out, matches 89% and is 5,480 m off.
+- **An island may have fewer summits than usual.** Voyage 69's first has two.
+- **An older page's save that has no spot takes the puzzle's.** That's a voyage which it saved between
+  a glimpse and its anchor.
 
 ## How to play
 
@@ -88,8 +88,11 @@ own hill covers its top by more than 8 m.
   higher. On a leg that steams, none does for summit 1 from the spot that the puzzle chooses.
 - Only tested: that the samples lie 12.5 m apart and miss little of a crest, and that 350 m tells
   one hill from another as the valleys in the picture do. Also that a plume is drawn at summit 1 on
-  just the legs that steam, and that a sample of shared links still lead to the same islands and
-  spots.
+  just the legs that steam.
+
+**Every voyage's link always leads to the same islands and spots.**
+- Only tested: the summits' heights and the spot of 22 puzzles, and the whole grid and the spot of
+  every island on four voyages.
 
 **Each summit keeps its number throughout the reveal.**
 - Proved: summits are numbered once each, from the highest down, and from every spot, the list of
@@ -102,9 +105,7 @@ own hill covers its top by more than 8 m.
   Liberation Sans, so another system font may need its own in site/src/figures.tests.
 
 **The glimpse, the score and the reveal all use one true spot.** The first look saves that spot with
-the voyage, so it holds even if a reload brings a newer page that would choose another. A voyage that
-an older page saved between a glimpse and its anchor has no such spot, and takes the puzzle's. The
-island itself isn't saved, and is raised again from the voyage's number.
+the voyage, so it holds even if a reload brings a newer page that would choose another.
 - Proved: the first look fixes the spot, nothing that a voyage does afterward moves it, and the guess
   is scored against it.
 - Only tested: saving and loading it, and that the page shows the glimpse and the reveal from it.

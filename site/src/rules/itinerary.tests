@@ -1,6 +1,9 @@
+import codec
+import sha256
 import ./shapes { spot_at }
 import ./sighting { left_to_right }
 import ./skyline { skyline_from }
+import ./terrain { Node, reach }
 import ./waters { Spot }
 
 test "a voyage's number gives the same puzzle each time, and each leg a new island" {
@@ -88,11 +91,37 @@ test heights_and_spot {
   55, :second   => "905, 746, 639, 477 from 90° at 3000 m"
   55, :third    => "847, 781, 593, 498 from 150° at 2700 m"
   55, :fifth    => "835, 770, 754, 608, 570, 447 from 265° at 2700 m"
+  59, :second   => "928, 729, 665, 453 from 95° at 3000 m"
+  72, :fourth   => "901, 760, 655, 601, 470 from 125° at 2700 m"
   131, :second  => "895, 790, 581, 536 from 295° at 3300 m"
   219, :first   => "891, 743, 498 from 180° at 2700 m"
   476, :second  => "847, 760, 674, 524 from 195° at 2700 m"
   731, :second  => "836, 781, 630, 462 from 285° at 3000 m"
   970, :first   => "921, 673, 529 from 330° at 2700 m"
   1381, :first  => "855, 685, 579 from 0° at 2700 m"
+  1756, :second => "910, 740, 604, 526 from 30° at 2700 m"
   3046, :second => "931, 782, 662, 478 from 120° at 2700 m"
+}
+
+// Stands for the spot and every height of the grid, on all five islands of a voyage.
+fn fingerprint(number: VoyageNumber) -> Text {
+  var hash = sha256.Sha256()
+  for leg in Leg.all {
+    puzzle = puzzle_for(number, leg)
+    hash.add("{puzzle.answer.bearing} {puzzle.answer.range}")
+    for north in -reach..=reach {
+      for east in -reach..=reach {
+        hash.add(" {puzzle.island.terrain.height(Node { east, north })}")
+      }
+    }
+  }
+
+  codec.hex(hash.digest()[..8])
+}
+
+test fingerprint {
+  0             => "00b8a07ff49d437e"
+  38            => "dcec00dcb72b60b2"
+  20_270_108    => "b809c66bff4cab48"
+  4_294_967_295 => "36fb5a8a3b659a5a"
 }
