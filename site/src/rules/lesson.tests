@@ -1,6 +1,6 @@
 import random
 import ./eruption { erupt }
-import ./itinerary { VoyageNumber, puzzle_for }
+import ./itinerary { Leg, VoyageNumber, puzzle_for }
 import ./shapes { Cone, island_of, spot_at, twin_peaks }
 import ./sighting { sightings_from }
 import ./truths { true_clues }
@@ -51,19 +51,19 @@ test "with one summit, only the slopes are left" {
   expect lesson_for(island_of([Cone { height: 500.0 }]), fix).contains("the slopes")
 }
 
-fn first_island_lesson(number: VoyageNumber, degrees: Int) -> (Int, Text) {
-  puzzle = puzzle_for(number, :first)
-  fix = Fix { guess: spot_at(degrees), answer: puzzle.answer, looks: 1 }
+fn lesson_at(number: VoyageNumber, leg: Leg, guess: Spot) -> (Int, Text) {
+  puzzle = puzzle_for(number, leg)
+  fix = Fix { guess, answer: puzzle.answer, looks: 1 }
   (fix.meters_off(), lesson_for(puzzle.island, fix))
 }
 
 test "with nothing plainer, the clue is the summit whose look changes most" {
-  expect first_island_lesson(38, 100)
+  expect lesson_at(38, :first, spot_at(100))
     == (
       5060,
       "Summit 2 looks taller in the sketch than from your guess, so the sailor was nearer to it.",
     )
-  expect first_island_lesson(1, 270)
+  expect lesson_at(1, :first, spot_at(270))
     == (
       4060,
       "Summit 1 looks lower in the sketch than from your guess, so the sailor was farther from it.",
@@ -71,11 +71,33 @@ test "with nothing plainer, the clue is the summit whose look changes most" {
 }
 
 test "summits that look alike from both spots still stand much the same" {
-  expect first_island_lesson(17, 40)
+  expect lesson_at(17, :first, spot_at(40))
     == (
       260,
       "The summits stand much the same from both spots, so the clue was in the slopes below them.",
     )
+}
+
+// Summit 1 has moved 8.2°. Summit 2 has moved more, but it's hidden.
+test "a summit that has plainly moved across the view isn't said to stand much the same" {
+  expect lesson_at(152, :second, Spot { bearing: 2525, range: 2600 })
+    == (
+      2140,
+      "Summit 1 stands farther left in the sketch than from your guess. "
+        + "The view always faces the middle of the island.",
+    )
+}
+
+// Summit 2 has moved 5.4°, and summit 1 has moved 5.2°.
+test "of two summits that have moved, the one that moved farther is named" {
+  (meters_off, words) = lesson_at(123, :first, spot_at(170, range: 3200))
+  expect meters_off == 2230 and words.starts_with("Summit 2 stands farther right")
+}
+
+test "a summit that has moved 2.2° is named, and one that has moved 1.7° isn't" {
+  (meters_off, words) = lesson_at(6, :first, spot_at(275, range: 3200))
+  expect meters_off == 1130 and words.starts_with("Summit 1 stands farther left")
+  expect lesson_at(6, :first, spot_at(275, range: 3400)).1.contains("much the same")
 }
 
 test "a summit that looks exactly 1.1 times as tall is named, and one just under isn't" {
