@@ -101,7 +101,9 @@ pub spec fn is_true(clue: Clue, views: Views) -> Bool {
       and gap(sketch, a, b).abs() < gap(guess, a, b).abs()
     :taller(n) => shows_in_both(views, n) and rise(sketch, n) > rise(guess, n)
     :lower(n) => shows_in_both(views, n) and rise(sketch, n) < rise(guess, n)
-    :much_the_same => every n in 1..=sketch.size { shows(sketch, n) == shows(guess, n) }
+    :much_the_same => every n in 1..=sketch.size {
+      shows(sketch, n) == shows(guess, n) and not has_moved(views, n)
+    }
   }
 }
 
@@ -148,6 +150,16 @@ spec fn widening(views: Views, a: Int, b: Int) -> F64 {
 // Whether one look is at least 1.1 times another, to nine places.
 spec fn towers(high: F64, low: F64) -> Bool {
   high > low and (high / low * 1e9).round() / 1e9 >= 1.1
+}
+
+// The angle between a summit's two places, to nine places. The view spans 1.92 radians.
+spec fn degrees_moved(views: Views, number: Int) -> F64 {
+  share = (across(views.sketch, number) - across(views.guess, number)).abs()
+  ((share * 1.92).to_degrees() * 1e9).round() / 1e9
+}
+
+spec fn has_moved(views: Views, number: Int) -> Bool {
+  shows_in_both(views, number) and degrees_moved(views, number) >= 2.0
 }
 
 pub proof fn the_plainest_clue_is_true(clue: Clue, views: Views) {

@@ -141,6 +141,19 @@ test "whatever a clue says is true of the two views" {
   expect untrue == []
 }
 
+// With few summits to compare, a guess that's far off often gets one of the subtlest clues.
+test "whatever a clue says is true from all round an island of one or two summits" {
+  seed = each(0..6)
+  var rng = random.new(seed)
+  island = erupt(edit rng, 1 + seed % 2)
+  answer = Spot { bearing: rng.below(3600), range: 2600 + rng.below(801) }
+  for degrees in 0..360 {
+    fix = Fix { guess: spot_at(degrees, range: 2600 + rng.below(801)), answer, looks: 1 }
+    clue = lesson_for(island, fix)
+    expect true_clues(island, fix).any(it => clue.starts_with(it))
+  }
+}
+
 // The proofs stop at the choice of clue, so each one's words are read back in full.
 test "each clue has its own words, with its summits in the right places" {
   expect words_for(:spot_on) == "You read the rings like a surveyor."

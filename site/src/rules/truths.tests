@@ -27,7 +27,7 @@ pub fn true_clues(island: Island, fix: Fix) -> List<Text> {
   (sketch, guess) = (looks_from(island, fix.answer), looks_from(island, fix.guess))
   var clues = List<Text>()
   for i in 0..sketch.size {
-    clues += of_one_summit(i + 1, sketch[i], guess[i])
+    clues += of_one_summit(i + 1, sketch[i], guess[i]) + of_its_place(i + 1, sketch[i], guess[i])
     for j in 0..sketch.size {
       if not [sketch[i], sketch[j], guess[i], guess[j]].all(look => look.shows) { continue }
       clues += of_two_summits(
@@ -60,6 +60,13 @@ fn of_one_summit(number: Int, sketch: Look, guess: Look) -> List<Text> {
     ]
     else => []
   }
+}
+
+fn of_its_place(number: Int, sketch: Look, guess: Look) -> List<Text> {
+  if not sketch.shows or not guess.shows { return [] }
+  if sketch.aside <= guess.aside - 2.0 { return ["Summit {number} stands farther left in the sketch"] }
+  if sketch.aside >= guess.aside + 2.0 { return ["Summit {number} stands farther right in the sketch"] }
+  []
 }
 
 // Each gap is how many degrees summit b is to the right of summit a.
