@@ -125,20 +125,22 @@ the voyage, so it holds even if a reload brings a newer page that would choose a
 
 **Whatever a clue says is true of the two views.** A guess within 150 m only gets praise. Otherwise
 the clue is the first of these that applies: the island's size, two summits' order, a hidden summit,
-a gap between summits, and how tall a summit looks, which is its height over its distance. The last
-names the summit, of those that show in both views, whose look changes by the greatest ratio, if
-that's 1.1 or more. A tie goes to the lower number. Failing all those, the summits "stand much the
-same". That allows for two that are nearly in line to trade places, and for all of them to shift
-across the view together.
+a gap between summits, how tall a summit looks, and where one stands across the view. The last two
+name a summit that shows in both views. For height, it's the one whose height over its distance
+changes by the greatest ratio, if that's 1.1 or more. For place, it's the one that has moved by the
+greatest angle, if that's 2° or more. A tie goes to the lower number. Failing all those, the summits
+"stand much the same". That allows for two that are nearly in line to trade places.
 - Proved: the clue is of the first kind that applies, by the limits in site/src/rules/clue.stet. The
-  summits that it names are in that order, hidden, farther apart or taller in the two lists of
-  sightings, just as it says. "Closer in" and "farther out" are true of the two spots. "Much the
-  same" is only said when no other clue applies.
-- Only tested: each clue's words, which summits it names when several would do, and working out
-  where a summit appears and how tall it looks. So are the remarks that go with a clue: that the
-  guess had the right side, that the island looks larger or smaller, and that the sailor was nearer
-  to a summit or farther from it. The tests are examples, and a separate, plain model for 4,800
-  pairs of spots.
+  summits that it names are in that order, hidden, farther apart, taller or farther left or right in
+  the two lists of sightings, just as it says. "Closer in" and "farther out" are true of the two
+  spots. A summit that's named for its place has moved at least as far as any that shows in both
+  views. "Much the same" is only said when no other clue applies, so never if such a summit has moved
+  2°.
+- Only tested: each clue's words, ties, which summits the other clues name when several would do, and
+  working out where a summit appears and how tall it looks. So are the remarks that go with a clue:
+  that the guess had the right side, that the island looks larger or smaller, and that the sailor was
+  nearer to a summit or farther from it. The tests are examples, and a separate, plain model for
+  about 7,000 pairs of spots.
 
 **The scoring is fair.** A miss is measured to the nearest 10 m.
 - Proved: an island allows two looks, and one guess after at least one of them. Nothing that a

@@ -3,8 +3,9 @@ import ./rules/itinerary { puzzle_for }
 import ./rules/shapes { spot_at }
 import ./rules/waters { Spot }
 import ./steps {
-  badge_colors, caption, chart_color, follow_link, guess, has_pin, heading, hex, modeled_skyline,
-  open_game, place_boat, shows_view_from, start_voyage, tally, today, wait_for_frame,
+  at_island, resume, badge_colors, caption, chart_color, follow_link, guess, has_pin, heading, hex,
+  modeled_skyline, open_game, place_boat, shows_view_from, start_voyage, tally, today,
+  wait_for_frame,
 }
 
 with test_tabs
@@ -156,4 +157,14 @@ test "a guess from where a summit looks much lower is told so" {
   expect heading(tab) == "Off course. 5,060 m off, for 0 points"
   expect tab.texts(css(".lesson"))
     == ["Summit 2 looks taller in the sketch than from your guess, so the sailor was nearer to it."]
+}
+
+test "a guess from where a summit has moved across the view is told so" {
+  tab = resume(at_island(152, :second))
+  guess(tab, Spot { bearing: 2525, range: 2600 })
+  expect heading(tab) == "Off course. 2,140 m off, for 20 points"
+  expect tab.texts(css(".lesson")) == [
+    "Summit 1 stands farther left in the sketch than from your guess. "
+      + "The view always faces the middle of the island.",
+  ]
 }

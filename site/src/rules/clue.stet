@@ -16,6 +16,8 @@ pub type Clue =
   | closer_together(left: Int, right: Int)
   | taller(number: Int)
   | lower(number: Int)
+  | farther_left(number: Int)
+  | farther_right(number: Int)
   | much_the_same
 
 // The summits as they're seen from the two ends of a fix, in order of their numbers.
@@ -39,7 +41,7 @@ pub fn Views.new(island: Island, fix: Fix) -> Views {
 }
 
 // What a clue is about. The plainest come first.
-pub type Topic = praise | size | order | hiding | gap | height | slopes
+pub type Topic = praise | size | order | hiding | gap | height | shift | slopes
 
 spec fn Clue.topic(self) -> Topic {
   match self {
@@ -49,6 +51,7 @@ spec fn Clue.topic(self) -> Topic {
     :hidden_in_sketch(_) | :hidden_from_guess(_) => :hiding
     :farther_apart(_, _) | :closer_together(_, _) => :gap
     :taller(_) | :lower(_) => :height
+    :farther_left(_) | :farther_right(_) => :shift
     :much_the_same => :slopes
   }
 }
@@ -69,6 +72,8 @@ spec fn applies(clue: Clue, views: Views) -> Bool {
     :closer_together(a, b) => are_paired(views, a, b) and widening(views, a, b) <= -0.01
     :taller(n) => shows_in_both(views, n) and towers(rise(sketch, n), rise(guess, n))
     :lower(n) => shows_in_both(views, n) and towers(rise(guess, n), rise(sketch, n))
+    :farther_left(n) => has_moved(views, n) and across(sketch, n) < across(guess, n)
+    :farther_right(n) => has_moved(views, n) and across(sketch, n) > across(guess, n)
     :much_the_same => true
   }
 }
@@ -101,6 +106,8 @@ pub spec fn is_true(clue: Clue, views: Views) -> Bool {
       and gap(sketch, a, b).abs() < gap(guess, a, b).abs()
     :taller(n) => shows_in_both(views, n) and rise(sketch, n) > rise(guess, n)
     :lower(n) => shows_in_both(views, n) and rise(sketch, n) < rise(guess, n)
+    :farther_left(n) => shows_in_both(views, n) and across(sketch, n) < across(guess, n)
+    :farther_right(n) => shows_in_both(views, n) and across(sketch, n) > across(guess, n)
     :much_the_same => every n in 1..=sketch.size {
       shows(sketch, n) == shows(guess, n) and not has_moved(views, n)
     }
@@ -162,6 +169,13 @@ spec fn has_moved(views: Views, number: Int) -> Bool {
   shows_in_both(views, number) and degrees_moved(views, number) >= 2.0
 }
 
+// Whether no summit that has moved has moved farther than this one.
+pub spec fn has_moved_most(views: Views, number: Int) -> Bool {
+  every other: Int {
+    if has_moved(views, other) { degrees_moved(views, other) <= degrees_moved(views, number) }
+  }
+}
+
 pub proof fn the_plainest_clue_is_true(clue: Clue, views: Views) {
   require is_plainest(clue, views)
   claim is_true(clue, views)
@@ -176,8 +190,9 @@ pub proof fn the_plainest_clue_is_true(clue: Clue, views: Views) {
       a_widening_has_the_right_sign(gap(views.sketch, a, b), gap(views.guess, a, b))
     :much_the_same => {
       prove every n in 1..=views.sketch.size {
-        shows(views.sketch, n) == shows(views.guess, n)
+        shows(views.sketch, n) == shows(views.guess, n) and not has_moved(views, n)
       } by {
+        prove not applies(:farther_left(n), views) and not applies(:farther_right(n), views)
         prove not applies(:hidden_in_sketch(n), views) and not applies(:hidden_from_guess(n), views)
       }
     }

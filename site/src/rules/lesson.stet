@@ -1,9 +1,10 @@
 // Picks one clue that tells the sketch from the view at a guess, for the player to use next time.
 import ./clue {
   Clue, Views, the_plainest_clue_is_true, is_plainest, are_paired, is_search_for, is_true,
-  shows_in_both,
+  has_moved_most, shows_in_both,
 }
 import ./island { Island }
+import ./sight { field_of_view }
 import ./sighting { Sighting }
 import ./voyage { Fix, bullseye }
 
@@ -12,6 +13,9 @@ const noticeable = 0.01
 
 // A summit looks plainly taller from one spot if it looks at least this many times as tall.
 const plainly_taller = 1.1
+
+// A summit has plainly moved if its two places in the view are at least this many degrees apart.
+const plainly_moved = 2.0
 
 // The numbers of two summits that show in both views, as they stand in the sketch.
 data Pair { left: Int, right: Int }
@@ -28,6 +32,7 @@ fn clue_for(views: Views) -> Clue {
     else hiding_clue(views)
     else gap_clue(views)
     else height_clue(views)
+    else shift_clue(views)
     else :much_the_same
   proof the_plainest_clue_is_true(clue, views)
   clue
@@ -105,8 +110,10 @@ fn gap_clue(views: Views) -> Clue? {
   }
 }
 
-// The taller of a summit's two looks, over the lower. It's rounded to nine places, so that a
-// float's last digits can't break a tie, or put an exact 1.1 under the limit.
+// This keeps a float's last digits from breaking a tie, or putting an exact limit out of reach.
+fn to_nine_places(measure: F64) -> F64 { (measure * 1e9).round() / 1e9 }
+
+// The taller of a summit's two looks, over the lower.
 fn height_ratio(views: Views, number: Int) -> F64 {
   (sketched, guessed) = (views.sketch[number - 1].rise, views.guess[number - 1].rise)
   ratio = if sketched > guessed {
@@ -117,7 +124,7 @@ fn height_ratio(views: Views, number: Int) -> F64 {
     1.0
   }
 
-  (ratio * 1e9).round() / 1e9
+  to_nine_places(ratio)
 }
 
 // The summits are in order of their numbers, so a tie goes to the lower one.
@@ -128,6 +135,25 @@ fn height_clue(views: Views) -> Clue? {
   number = try changed.max_by(it => height_ratio(views, it))
   is_taller = views.sketch[number - 1].rise > views.guess[number - 1].rise
   if is_taller { :taller(number) } else { :lower(number) }
+}
+
+// How many degrees apart a summit's two places in the view are.
+fn shift(views: Views, number: Int) -> F64 {
+  share = (views.sketch[number - 1].across - views.guess[number - 1].across).abs()
+  to_nine_places((share * field_of_view).to_degrees())
+}
+
+// As with height, a tie goes to the lower number.
+fn shift_clue(views: Views) -> Clue? {
+  claim is_search_for(result, :shift, views)
+  claim if result is some(:farther_left(named) | :farther_right(named)) {
+    has_moved_most(views, named)
+  }
+
+  moved = shown_in_both(views).filter(it => shift(views, it) >= plainly_moved)
+  number = try moved.max_by(it => shift(views, it))
+  is_left = views.sketch[number - 1].across < views.guess[number - 1].across
+  if is_left { :farther_left(number) } else { :farther_right(number) }
 }
 
 fn words_for(clue: Clue) -> Text {
@@ -146,6 +172,8 @@ fn words_for(clue: Clue) -> Text {
     :closer_together(left, right) => gap_words(left, right, "closer together")
     :taller(number) => height_words(number, "taller", "nearer to")
     :lower(number) => height_words(number, "lower", "farther from")
+    :farther_left(number) => shift_words(number, "left")
+    :farther_right(number) => shift_words(number, "right")
     :much_the_same => "The summits stand much the same from both spots, "
       + "so the clue was in the slopes below them."
   }
@@ -162,4 +190,9 @@ fn gap_words(left: Int, right: Int, how: Str) -> Text {
 
 fn height_words(number: Int, how: Str, place: Str) -> Text {
   "Summit {number} looks {how} in the sketch than from your guess, so the sailor was {place} it."
+}
+
+fn shift_words(number: Int, side: Str) -> Text {
+  "Summit {number} stands farther {side} in the sketch than from your guess. "
+    + "The view always faces the middle of the island."
 }

@@ -122,6 +122,24 @@ test "if two summits' looks change equally, the lower number is named" {
   }
 }
 
+test "if two summits have moved equally far, the lower number is named" {
+  // The peaks mirror each other, and so do the two spots, so each peak moves by the same angle.
+  island = island_of([
+    Cone { x: -400.0, y: -600.0, height: 500.0 },
+    Cone { x: 400.0, y: -600.0, height: 450.0 },
+  ])
+
+  // Between spots that are 10° apart, they move 2.2°.
+  for tenths in 50..=90 {
+    east = Spot { bearing: 1800 - tenths, range: 3000 }
+    west = Spot { bearing: 1800 + tenths, range: 3000 }
+    from_east = Fix { guess: east, answer: west, looks: 1 }
+    from_west = Fix { guess: west, answer: east, looks: 1 }
+    expect lesson_for(island, from_east).starts_with("Summit 1 stands farther right")
+    expect lesson_for(island, from_west).starts_with("Summit 1 stands farther left")
+  }
+}
+
 test "whatever a clue says is true of the two views" {
   set_time_limit(2m)
   seed = each(0..8)
@@ -180,6 +198,12 @@ test "each clue has its own words, with its summits in the right places" {
     == "Summit 2 looks taller in the sketch than from your guess, so the sailor was nearer to it."
   expect words_for(:lower(5))
     == "Summit 5 looks lower in the sketch than from your guess, so the sailor was farther from it."
+  expect words_for(:farther_left(3))
+    == "Summit 3 stands farther left in the sketch than from your guess. "
+      + "The view always faces the middle of the island."
+  expect words_for(:farther_right(2))
+    == "Summit 2 stands farther right in the sketch than from your guess. "
+      + "The view always faces the middle of the island."
   expect words_for(:much_the_same)
     == "The summits stand much the same from both spots, so the clue was in the slopes below them."
 }

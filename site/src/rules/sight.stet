@@ -3,7 +3,7 @@ import ./terrain { Point, Terrain, land_radius }
 import ./waters { Spot, direction }
 
 // The view spans this many radians, or 110 degrees, which takes in all the land from any spot.
-const field_of_view = 1.92
+pub const field_of_view = 1.92
 
 // The ground is sampled this many meters apart, which is twice in each cell of the grid.
 const stride = 12.5
