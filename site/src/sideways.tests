@@ -1,0 +1,89 @@
+// What a player can see on a phone that's held sideways.
+import test_tabs { BoundingBox, BrowserTab, css, wait }
+import ./rules/shapes { spot_at }
+import ./steps { at_island, guess, heading, open_game, place_boat, resume, wait_for_frame }
+
+with test_tabs
+
+data Screen { width: Int, height: Int }
+
+const large_phone = Screen { width: 844, height: 390 }
+const small_phone = Screen { width: 667, height: 375 }
+
+const buttons = ".orders button"
+const pictures = [".lookout .layers", ".chart", ".summits"]
+const reveal_words = ["#result", ".lesson", ".passage", ".likeness"]
+
+fn Screen.holds(self, box: BoundingBox) -> Bool {
+  0.0 <= box.x <= F64(@width) - box.width and 0.0 <= box.y <= F64(@height) - box.height
+}
+
+// Which of these parts are partly off the screen, or under a button or another of them.
+fn out_of_sight(tab: BrowserTab, screen: Screen, parts: [Str]) -> List<Text> {
+  boxes = parts.map(part => tab.bounding_box(css(part))) + tab.bounding_boxes(css(buttons))
+  var lost = List<Text>()
+  for i, part in parts {
+    if not screen.holds(boxes[i]) or boxes.count(it => it.overlaps(boxes[i])) > 1 {
+      lost.push(part)
+    }
+  }
+
+  lost
+}
+
+// A click would scroll to its button, so this has to come before each one.
+fn expect_playable(tab: BrowserTab, screen: Screen) {
+  wait_for_frame()
+  expect out_of_sight(tab, screen, pictures) == []
+  expect tab.bounding_boxes(css(buttons)).all(button => screen.holds(button))
+  expect not tab.overflows_horizontally(css("html"))
+  expect not tab.overflows_horizontally(css(buttons))
+  if screen == large_phone { expect tab.bounding_box(css("#sky")).width >= 300.0 }
+}
+
+// The sign shows just if some words are out of sight, and leads to all of them.
+fn expect_readable(tab: BrowserTab, screen: Screen) {
+  has_more = out_of_sight(tab, screen, reveal_words) != []
+  expect tab.is_visible("More to read") == has_more
+  if not has_more { return }
+
+  tab.click("More to read")
+  wait_for_frame()
+  expect out_of_sight(tab, screen, reveal_words) == []
+  expect not tab.is_visible("More to read")
+}
+
+test "each button is in sight when its turn comes, with the view, the chart and the heights" {
+  set_time_limit(2m)
+  screen = each(large_phone, small_phone)
+  tab = open_game("/?voyage=38")
+  tab.resize(screen.width, screen.height)
+  for button in ["Sail voyage 38", "Take a look", "Drop anchor", "Next island"] {
+    if button == "Drop anchor" {
+      expect_playable(tab, screen)
+      place_boat(tab, spot_at(100))
+    }
+
+    expect_playable(tab, screen)
+    tab.click(button)
+    wait(1s)
+  }
+
+  expect_playable(tab, screen)
+}
+
+test "the result and a long clue are in sight at 844 by 390, and can be reached at 667 by 375" {
+  set_time_limit(2m)
+  screen = each(large_phone, small_phone)
+  tab = resume(at_island(7, :fifth))
+  tab.resize(screen.width, screen.height)
+  guess(tab, spot_at(80))
+  expect heading(tab) == "Off course. 5,680 m off, for 0 points"
+  expect tab.has_text(css(".lesson"), "In the sketch, summit 2 is left of 1.")
+  expect_playable(tab, screen)
+  if screen == large_phone {
+    expect out_of_sight(tab, screen, ["#result", ".lesson"]) == []
+  }
+
+  expect_readable(tab, screen)
+}
