@@ -64,7 +64,7 @@ test "at 390 by 800, the reveal is in sight even if the player had scrolled befo
 }
 
 // Tries guesses all round an island, and keeps one for each length of clue that they get.
-fn varied_fixes(number: VoyageNumber) -> List<Fix> {
+pub fn varied_fixes(number: VoyageNumber) -> List<Fix> {
   puzzle = puzzle_for(number, :fifth)
   var fixes = Map<Int, Fix>()
   for degrees in 0..360 by 2 {

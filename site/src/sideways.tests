@@ -1,7 +1,10 @@
 // What a player can see on a phone that's held sideways.
 import test_tabs { BoundingBox, BrowserTab, css, wait }
+import ./phone { varied_fixes }
 import ./rules/shapes { spot_at }
-import ./steps { at_island, guess, heading, open_game, place_boat, resume, wait_for_frame }
+import ./steps {
+  at_island, guess, heading, look_again, open_game, place_boat, resume, wait_for_frame,
+}
 
 with test_tabs
 
@@ -86,4 +89,80 @@ test "the result and a long clue are in sight at 844 by 390, and can be reached 
   }
 
   expect_readable(tab, screen)
+}
+
+const phones = [
+  large_phone,
+  small_phone,
+  Screen { width: 640, height: 360 },
+  Screen { width: 750, height: 340 },
+  Screen { width: 956, height: 440 },
+]
+
+// Turns to each phone, and then scrolls to the end of the words.
+fn expect_all_within_reach(tab: BrowserTab) {
+  for screen in phones {
+    tab.resize(screen.width, screen.height)
+    tab.scroll_by(css("#sky"), 0.0, -2000.0)
+    expect_playable(tab, screen)
+    if tab.count(css("#result")) == 1 { expect_readable(tab, screen) }
+
+    tab.scroll_by(css("#sky"), 0.0, 2000.0)
+    wait_for_frame()
+    words = tab.bounding_boxes(css(".orders h2, .orders p"))
+    controls = tab.bounding_boxes(css(buttons))
+    expect words.all(box => screen.holds(box) and not controls.any(it => it.overlaps(box)))
+  }
+}
+
+test "on any sideways phone, the first screen fits, even with the longest link's button" {
+  set_time_limit(2m)
+  expect_all_within_reach(open_game("/?voyage=4294967295"))
+}
+
+test "on any sideways phone, every stage of an island with six summits fits" {
+  set_time_limit(5m)
+  tab = resume(at_island(7, :fifth))
+  expect_all_within_reach(tab)
+  tab.click("Take a look")
+  expect_all_within_reach(tab)
+  place_boat(tab, spot_at(80))
+  wait(6s)
+  tab.click(look_again)
+  expect_all_within_reach(tab)
+  tab.click("Drop anchor")
+  expect_all_within_reach(tab)
+}
+
+test "clues of every length can be read under a result that counts a second look" {
+  set_time_limit(5m)
+  for fix in varied_fixes(7) {
+    var trip = at_island(7, :fifth)
+    expect trip.look(fix.answer) and trip.look(fix.answer)
+    expect trip.anchor(fix.guess, fix.answer)
+    tab = resume(trip)
+    for screen in [large_phone, small_phone] {
+      tab.resize(screen.width, screen.height)
+      expect_playable(tab, screen)
+      if screen == large_phone {
+        expect out_of_sight(tab, screen, ["#result", ".lesson"]) == []
+      }
+
+      expect_readable(tab, screen)
+    }
+
+    tab.close()
+  }
+}
+
+test "after scrolling to the end of a reveal, the next island is back in sight" {
+  set_time_limit(2m)
+  tab = resume(at_island(7, :fourth))
+  tab.resize(small_phone.width, small_phone.height)
+  guess(tab, spot_at(80))
+  tab.scroll_by(css("#sky"), 0.0, 2000.0)
+  wait_for_frame()
+  expect tab.bounding_box(css("h1")).y < 0.0
+  tab.click("Next island")
+  expect_playable(tab, small_phone)
 }
