@@ -47,6 +47,13 @@ On a narrow screen, the chart shrinks in a reveal to make room for the result an
 390 by 800, those are in sight with the view, the chart and the buttons. While any of a reveal's words
 are under the buttons or below them, a "More to read" button shows, and scrolls to them.
 
+On a phone held sideways (577 to 992 pixels wide, and up to 480 high), the chart, the summits' heights
+and the buttons stay at the right. The view and the words are at the left, and scroll if they have to.
+At 844 by 390 and 667 by 375, the view, the chart, the heights and the buttons are in sight at every
+stage. At 844 by 390, so are a reveal's result and its whole clue, and the view is at least 300 pixels
+wide. "More to read" shows while any of a reveal's words are below the screen. These layouts are only
+tested, in Chromium and with one font.
+
 The view always faces the middle of the island, spans 110°, and stretches heights by about a third.
 The light is always from the left, so it doesn't give the bearing away.
 

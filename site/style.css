@@ -215,3 +215,77 @@ dialog h2 { font-size: 1.5rem; outline: none }
     border-radius: 1rem;
   }
 }
+
+/* On a phone held sideways, the chart and the buttons stay at the right, and the rest can scroll. */
+
+@media (orientation: landscape) and (max-height: 30rem) and (36rem < width <= 62rem) {
+  main {
+    --summits-width: 3.9rem;
+    --chart-size: min(100svh - 3.75rem, 42vw);
+    --side-width: calc(var(--chart-size) + var(--summits-width));
+    grid-template: "header ." "lookout ." "orders ." / minmax(0, 1fr) var(--side-width);
+    gap: 0.25rem 0.75rem;
+    padding: 0 0.5rem 0.25rem 0.8rem;
+  }
+
+  main > header { gap: 0 0.2rem; padding-bottom: 0 }
+  h1 { flex: 1; font-size: 1.05rem; line-height: 1 }
+  .tally { font-size: 0.8rem }
+  @media (width < 48rem) { .tally { order: 1; width: 100%; line-height: 1.2 } }
+  .lookout { margin-top: 0.4rem }
+  .lookout .layers { max-width: 80svh; margin-inline: auto }
+  .lookout figcaption { margin-top: 0.55rem; font-size: 0.8rem; line-height: 1.15 }
+
+  .chart-table {
+    position: fixed;
+    inset: 0 0.5rem 3.25rem auto;
+    display: flex;
+    align-items: center;
+  }
+
+  .chart { width: var(--chart-size) }
+
+  .summits {
+    flex-direction: column;
+    width: var(--summits-width);
+    padding-left: 0.3rem;
+    font-size: 0.75rem;
+    white-space: nowrap;
+  }
+
+  .orders, .comparison { gap: 0.2rem }
+  .orders { font-size: 0.875rem; line-height: 1.25 }
+  .orders > h2 { font-size: 1rem }
+  .orders > h2 small, .passage, .likeness { font-size: 0.8rem }
+
+  .orders > .row {
+    position: fixed;
+    inset: auto 0.5rem 0.4rem auto;
+    flex-wrap: nowrap;
+    justify-content: center;
+    gap: 0.4rem;
+    width: var(--side-width);
+  }
+
+  .orders > .row > button {
+    flex: 0 1 auto;
+    padding: 0 0.5rem;
+    font-size: 0.85rem;
+    line-height: 1.1;
+    white-space: normal;
+  }
+
+  .orders > .row > button.more {
+    position: absolute;
+    inset: auto calc(100% + 0.75rem) 0 auto;
+    height: 1.5rem;
+    min-height: 0;
+    border-radius: 1rem;
+    white-space: nowrap;
+  }
+
+  /* A dialog that's too long to fit keeps its buttons at the bottom. */
+  .logbook, .help { gap: 0.4rem; padding: 0.6rem 1rem 0 }
+  .logbook :is(th, td) { height: auto; padding-block: 0.3rem }
+  :is(.logbook, .help) .row { position: sticky; bottom: 0; padding-block: 0.5rem; background: var(--paper) }
+}

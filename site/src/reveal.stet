@@ -24,8 +24,11 @@ pub view Reveal(fix: Fix) {
     loop {
       _ = await Window.next_frame()
       ending = document.get_element_by_id("comparison") else panic("a reveal has a comparison")
-      fold = buttons.get_bounding_client_rect().top
-      @has_more_to_read = ending.get_bounding_client_rect().bottom > fold
+      (words, row) = (ending.get_bounding_client_rect(), buttons.get_bounding_client_rect())
+
+      // On a phone held sideways, the buttons are beside the words, which run to the screen's edge.
+      fold = if row.left >= words.right { F64(window.inner_height) } else { row.top }
+      @has_more_to_read = words.bottom > fold
     }
   }
 

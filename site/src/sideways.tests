@@ -44,7 +44,8 @@ fn expect_playable(tab: BrowserTab, screen: Screen) {
   if screen == large_phone { expect tab.bounding_box(css("#sky")).width >= 300.0 }
 }
 
-// The sign shows just if some words are out of sight, and leads to all of them.
+// The sign shows just if some words are out of sight, and leads to all of them without losing the
+// view, which the slider changes.
 fn expect_readable(tab: BrowserTab, screen: Screen) {
   has_more = out_of_sight(tab, screen, reveal_words) != []
   expect tab.is_visible("More to read") == has_more
@@ -53,6 +54,7 @@ fn expect_readable(tab: BrowserTab, screen: Screen) {
   tab.click("More to read")
   wait_for_frame()
   expect out_of_sight(tab, screen, reveal_words) == []
+  expect out_of_sight(tab, screen, pictures) == []
   expect not tab.is_visible("More to read")
 }
 
@@ -117,12 +119,12 @@ fn expect_all_within_reach(tab: BrowserTab) {
 
 test "on any sideways phone, the first screen fits, even with the longest link's button" {
   set_time_limit(2m)
-  expect_all_within_reach(open_game("/?voyage=4294967295"))
+  expect_all_within_reach(open_game("/?voyage=4294967295", has_touch: true))
 }
 
 test "on any sideways phone, every stage of an island with six summits fits" {
   set_time_limit(5m)
-  tab = resume(at_island(7, :fifth))
+  tab = resume(at_island(7, :fifth), has_touch: true)
   expect_all_within_reach(tab)
   tab.click("Take a look")
   expect_all_within_reach(tab)
@@ -140,7 +142,7 @@ test "clues of every length can be read under a result that counts a second look
     var trip = at_island(7, :fifth)
     expect trip.look(fix.answer) and trip.look(fix.answer)
     expect trip.anchor(fix.guess, fix.answer)
-    tab = resume(trip)
+    tab = resume(trip, has_touch: true)
     for screen in [large_phone, small_phone] {
       tab.resize(screen.width, screen.height)
       expect_playable(tab, screen)
@@ -165,4 +167,35 @@ test "after scrolling to the end of a reveal, the next island is back in sight" 
   expect tab.bounding_box(css("h1")).y < 0.0
   tab.click("Next island")
   expect_playable(tab, small_phone)
+}
+
+test "the buttons of the logbook, the help and the question about leaving are in sight" {
+  set_time_limit(2m)
+  screen = each(large_phone, small_phone)
+  tab = resume(at_island(7, :fifth), has_touch: true)
+  tab.resize(screen.width, screen.height)
+  guess(tab, spot_at(80))
+  for (opener, closer) in [
+    ("Open the logbook", "Close"), ("Help", "Got it"), ("Leave the voyage", "Stay"),
+  ] {
+    wait(1s)
+    tab.click(opener)
+    wait(1s)
+    dialog = tab.bounding_box(css("dialog[open]"))
+    for button in tab.bounding_boxes(css("dialog[open] button")) {
+      expect screen.holds(button) and button.y + button.height <= dialog.y + dialog.height
+    }
+
+    tab.click(closer)
+  }
+}
+
+test "a laptop and an upright phone keep their larger view and chart" {
+  tab = open_game("/")
+  for (width, height, across) in [(1280, 720, 584.0), (390, 800, 364.4)] {
+    tab.resize(width, height)
+    for part in ["#sky", ".chart"] {
+      expect tab.bounding_box(css(part)).width.is_near(across, 0.1)
+    }
+  }
 }

@@ -10,8 +10,9 @@ import ./rules/voyage { Voyage }
 import ./rules/waters { Spot }
 
 // Few frames keep a whole voyage quick to play.
-pub fn open_game(address: Str) -> BrowserTab {
+pub fn open_game(address: Str, has_touch: Bool = false) -> BrowserTab {
   tab = open_blank_tab()
+  if has_touch { tab.add_touch_screen() }
   tab.visit(address)
   tab.set_frame_rate(4)
   tab
@@ -148,8 +149,8 @@ pub fn at_island(number: VoyageNumber, leg: Leg) -> Voyage {
   trip
 }
 
-pub fn resume(trip: Voyage) -> BrowserTab {
-  tab = open_game("/?voyage={trip.number}")
+pub fn resume(trip: Voyage, has_touch: Bool = false) -> BrowserTab {
+  tab = open_game("/?voyage={trip.number}", has_touch: has_touch)
   tab.store(:tab, "voyage", `{"trip":` + json.encode(trip) + `}`)
   tab.reload()
   tab.set_frame_rate(4)
