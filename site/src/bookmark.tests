@@ -2,6 +2,7 @@ import json
 import random
 import test_tabs { BrowserTab, css, open_blank_tab, wait }
 import ./rules/itinerary { VoyageNumber, puzzle_for }
+import ./rules/locker { Locker }
 import ./rules/shapes { spot_at }
 import ./rules/voyage { Voyage }
 import ./steps {
@@ -115,6 +116,39 @@ test "going back to an earlier page of a voyage doesn't undo a guess" {
   guess(tab, just_off(puzzle_for(today, :first).answer))
   tab.back()
   expect tally(tab) == "Island 1 of 5 · 90 points"
+}
+
+// A test's Back always loads the page afresh, so the open page plays the one in the browser's
+// cache. It sleeps while a later page saves this.
+fn save_from_a_later_page(tab: BrowserTab, locker: Locker) {
+  tab.store(:tab, "voyage", json.encode(locker), is_heard: false)
+}
+
+// A woken page reads its slot again. A test can only cause that by a write to the same key in an
+// area that tabs share.
+fn wake(tab: BrowserTab) { tab.store(:local, "voyage", "{Random.below(1_000_000)}") }
+
+fn locker_of(trip: Voyage) -> Locker {
+  var locker = Locker()
+  locker.keep(trip)
+  locker
+}
+
+test "a page that Back wakes shows the guess that a later page made, and so does a reload" {
+  set_time_limit(2m)
+  tab = follow_link(38)
+  tab.click("Take a look")
+  var later = Voyage(38)
+  expect later.look(spot_at(215)) and later.anchor(spot_at(215), spot_at(215))
+  save_from_a_later_page(tab, locker_of(later))
+  expect tab.is_visible("Drop anchor")
+
+  wake(tab)
+  for _ in 0..2 {
+    expect heading(tab) == "Spot on! 0 m off, for 100 points"
+    expect tally(tab) == "Island 1 of 5 · 100 points"
+    tab.reload()
+  }
 }
 
 // This puzzle's spot really did move, from here, when summit 1 had to show in a steaming sketch.
