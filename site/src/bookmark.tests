@@ -151,6 +151,15 @@ test "a page that Back wakes shows the guess that a later page made, and so does
   }
 }
 
+test "a page that Back wakes doesn't offer an island of a voyage that a later page has left" {
+  set_time_limit(2m)
+  tab = follow_link(38)
+  tab.click("Take a look")
+  save_from_a_later_page(tab, Locker())
+  wake(tab)
+  expect not tab.is_visible("Drop anchor") and tab.is_visible("Sail voyage 38")
+}
+
 // This puzzle's spot really did move, from here, when summit 1 had to show in a steaming sketch.
 test "if a puzzle moves after a glimpse, the next look, the score and the reveal keep the old spot" {
   set_time_limit(2m)
