@@ -160,6 +160,61 @@ test "a page that Back wakes doesn't offer an island of a voyage that a later pa
   expect not tab.is_visible("Drop anchor") and tab.is_visible("Sail voyage 38")
 }
 
+// Voyage 38 at its start, and then after each move. Its first island gets two looks.
+fn moments() -> List<Voyage> {
+  var trip = Voyage(38), trips: List<Voyage> = [Voyage(38)]
+  for _ in 0..6 {
+    answer = puzzle_for(38, trip.leg()).answer
+    looks = if trip.leg() == :first { 2 } else { 1 }
+    expect trip.sail_on()
+      or (trip.looks < looks and trip.look(answer))
+      or trip.anchor(answer, answer)
+    trips.push(trip)
+  }
+
+  trips
+}
+
+fn expect_at(tab: BrowserTab, trip: Voyage?) {
+  expect json.decode<Locker>(tab.stored(:tab, "voyage") else "").find(38) == trip
+  expect tab.is_visible("Sail voyage 38") == (trip is none)
+  kept = trip else return
+  expect tally(tab) == "Island {kept.leg().number()} of 5 · {kept.total()} points"
+  expect tab.is_visible("Take a look") == (kept.looks == 0)
+  expect tab.is_visible("Drop anchor") == kept.is_guessing()
+  expect tab.is_visible("Next island") == kept.is_revealed
+  if kept.is_guessing() { expect tab.is_enabled(look_again) == (kept.looks == 1) }
+}
+
+test "wherever a page slept, it wakes to what a later page saved, and leaves that as it was" {
+  set_time_limit(5m)
+
+  // The voyage is none before it's sailed, and once it's left. A voyage that was left can be sailed
+  // again, so any of these may follow any other.
+  states: List<Voyage?> = [none] + moments().map(trip => some(trip))
+  tab = open_game("/?voyage=38")
+  for i, first in states {
+    for second in states[i + 1..] {
+      for later in [second, first] {
+        save_from_a_later_page(tab, later.map(trip => locker_of(trip)) else Locker())
+        wake(tab)
+        expect_at(tab, later)
+      }
+    }
+  }
+}
+
+test "a page that moves before it has heard of a later guess doesn't save over it" {
+  set_time_limit(2m)
+  trips = moments()
+  (slept, button) = each((0, "Take a look"), (1, look_again), (1, "Drop anchor"))
+  tab = steps.resume(trips[slept])
+  place_boat(tab, spot_at(0))
+  save_from_a_later_page(tab, locker_of(trips[3]))
+  tab.click(button)
+  expect_at(tab, trips[3])
+}
+
 // This puzzle's spot really did move, from here, when summit 1 had to show in a steaming sketch.
 test "if a puzzle moves after a glimpse, the next look, the score and the reveal keep the old spot" {
   set_time_limit(2m)
