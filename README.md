@@ -121,8 +121,14 @@ the voyage, so it holds even if a reload brings a newer page that would choose a
 **Sailing one voyage never loses another.**
 - Proved: keeping or forgetting a voyage leaves every other one in the tab as it was.
 - Only tested: that the page keeps each move, and takes a voyage up again by its link, by Back or
-  from the first screen. A test's Back always loads the page afresh, so it was only checked by hand
-  that a page which the browser wakes from its cache catches up with later moves.
+  from the first screen.
+
+**Going Back never takes back a look or a guess.** A page that the browser wakes from its cache shows
+what a later page in the tab has saved, as a reload would. If that page left the voyage, it's back at
+the first screen. This rests on the tab's storage, and the page says so if a move couldn't be saved.
+- Only tested: that a page catches up between any two of a voyage's first seven moments, and doesn't
+  save over a later guess. A test's Back always loads the page afresh, so the tests change the save
+  under an open page, and have it read that again. That a real Back has it do so was checked by hand.
 
 **The boat sails from the guess to the true spot.**
 - Proved: its course starts at one, ends at the other, takes the shorter way round, and stays 2.6 to

@@ -25,10 +25,12 @@ pub fn set_sail(number: VoyageNumber) {
 
 pub fn set_sail_anywhere() { set_sail(u32(Random.below(1_000_000))) }
 
+// Puts the page's voyage where the tab has saved it. If it isn't saved, a later page has left it.
 fn resume() {
-  number = @linked_voyage else return
-  trip = @saved.value.find(number) else return
-  if trip != game.trip { game.take_up(trip) }
+  number = game.trip?.number else @linked_voyage else return
+  kept = @saved.value.find(number)
+  if kept == game.trip { return }
+  if kept is some(trip) { game.take_up(trip) } else { game.return_to_practice() }
 }
 
 task resume_on_load { resume() }

@@ -215,6 +215,19 @@ test "a page that moves before it has heard of a later guess doesn't save over i
   expect_at(tab, trips[3])
 }
 
+test "a page whose moves couldn't be saved still has them when it wakes" {
+  set_time_limit(2m)
+  tab = open_game("/?voyage=38")
+  is_full_from_the_start = each(true, false)
+  tab.set_storage_full(is_full_from_the_start)
+  tab.click("Sail voyage 38")
+  tab.set_storage_full(true)
+  guess(tab, spot_at(215))
+  tab.set_storage_full(false)
+  wake(tab)
+  expect heading(tab) == "Spot on! 0 m off, for 100 points"
+}
+
 // This puzzle's spot really did move, from here, when summit 1 had to show in a steaming sketch.
 test "if a puzzle moves after a glimpse, the next look, the score and the reveal keep the old spot" {
   set_time_limit(2m)
