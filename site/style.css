@@ -233,7 +233,7 @@ dialog h2 { font-size: 1.5rem; outline: none }
   .tally { font-size: 0.8rem }
   @media (width < 48rem) { .tally { order: 1; width: 100%; line-height: 1.2 } }
   .lookout { margin-top: 0.4rem }
-  .lookout .layers { max-width: 80svh; margin-inline: auto }
+  .lookout .layers { max-width: max(80svh, 19rem); margin-inline: auto }
   .lookout figcaption { margin-top: 0.55rem; font-size: 0.8rem; line-height: 1.15 }
 
   .chart-table {

@@ -41,7 +41,7 @@ fn expect_playable(tab: BrowserTab, screen: Screen) {
   expect tab.bounding_boxes(css(buttons)).all(button => screen.holds(button))
   expect not tab.overflows_horizontally(css("html"))
   expect not tab.overflows_horizontally(css(buttons))
-  if screen == large_phone { expect tab.bounding_box(css("#sky")).width >= 300.0 }
+  if screen.width >= 750 { expect tab.bounding_box(css("#sky")).width >= 300.0 }
 }
 
 // The sign shows just if some words are out of sight, and leads to all of them without losing the
