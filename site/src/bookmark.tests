@@ -163,8 +163,8 @@ test "a page that Back wakes doesn't offer an island of a voyage that a later pa
 // Voyage 38 at its start, and then after each move. Its first island gets two looks.
 fn moments() -> List<Voyage> {
   var trip = Voyage(38), trips: List<Voyage> = [Voyage(38)]
+  answer = spot_at(215)
   for _ in 0..6 {
-    answer = puzzle_for(38, trip.leg()).answer
     looks = if trip.leg() == :first { 2 } else { 1 }
     expect trip.sail_on()
       or (trip.looks < looks and trip.look(answer))

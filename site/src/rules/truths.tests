@@ -64,8 +64,14 @@ fn of_one_summit(number: Int, sketch: Look, guess: Look) -> List<Text> {
 
 fn of_its_place(number: Int, sketch: Look, guess: Look) -> List<Text> {
   if not sketch.shows or not guess.shows { return [] }
-  if sketch.aside <= guess.aside - 2.0 { return ["Summit {number} stands farther left in the sketch"] }
-  if sketch.aside >= guess.aside + 2.0 { return ["Summit {number} stands farther right in the sketch"] }
+  if sketch.aside <= guess.aside - 2.0 {
+    return ["Summit {number} stands farther left in the sketch"]
+  }
+
+  if sketch.aside >= guess.aside + 2.0 {
+    return ["Summit {number} stands farther right in the sketch"]
+  }
+
   []
 }
 
