@@ -43,6 +43,33 @@ anchored. A tab keeps them for every voyage that it has sailed, so coming back t
 where it was, even if it's over. Leaving a voyage forgets that one, and closing the tab forgets them
 all. A glimpse pauses while the tab is hidden.
 
+### Notes
+
+From an island's first look until you anchor, you can note how two summits stand. Press a summit's
+number, then "left of" or "in front of", and then another summit's. By keys, that's `2` `L` `1` or `2`
+`F` `1`. Press a note to remove it. Backspace drops a half-made note, or else removes the last one.
+None of this costs anything, moves the boat or pauses a glimpse.
+
+- "2 left of 1" is true from a spot if summit 2 stands left of summit 1 in the view from there. Exactly
+  in line isn't left. "2 in front of 1" is true if they stand at most 3° apart, and summit 2 is the
+  nearer. A hidden summit counts where it stands.
+- Notes are listed in the order made. A new one about the same two summits replaces the old one, and
+  goes last. Any other beyond four is refused.
+- Each note rules a line through its summits, and the ring is hatched wherever any note is false. You
+  may still anchor there. The page says whether your boat fits your notes, or names the first that it
+  breaks. If no spot at a whole degree and a whole 100 m fits them all, it says that instead.
+- The reveal keeps the lines and the hatching, judges each note from the true spot, and says which of
+  its summits the sketch hid. If the clue speaks of the line through two summits, that's ruled in red.
+  The logbook counts the true notes, if the voyage had any notes.
+- Each island starts with none. They're saved with the voyage, and anchoring fixes them for good. The
+  practice island's aren't saved, and go when you set sail.
+
+### On a phone
+
+At 390 by 800, 844 by 390 and 667 by 375, as at 1280 by 720, notes are made and removed with the whole
+ring in sight, and nothing covers a glimpse. Their verdicts count among a reveal's words, and "More to
+read" covers neither the slider nor the clue.
+
 On a narrow screen, the chart shrinks in a reveal to make room for the result and the whole clue. At
 390 by 800, those are in sight with the view, the chart and the buttons. While any of a reveal's words
 are under the buttons or below them, a "More to read" button shows, and scrolls to them.
@@ -53,6 +80,8 @@ At 844 by 390 and 667 by 375, the view, the chart, the heights and the buttons a
 stage. At 844 by 390, so are a reveal's result and its whole clue, and the view is at least 300 pixels
 wide. "More to read" shows while any of a reveal's words are below the screen. These layouts are only
 tested, in Chromium and with one font.
+
+### The view
 
 The view always faces the middle of the island, spans 110°, and stretches heights by about a third.
 The light is always from the left, so it doesn't give the bearing away.
