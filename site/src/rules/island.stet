@@ -1,4 +1,5 @@
 // An island is a grid of heights, and the summits that were found on it.
+import json { Json }
 import ./terrain { Node, Terrain, reach }
 
 // A hill is only numbered if it's at least this high.
@@ -8,6 +9,7 @@ const lowest_summit = 250
 const summit_spread = 10
 
 pub data Summit { key number: Int, node: Node, height: Int }
+pub Summit is Json
 
 // Summits are numbered once, here, from the highest down. Nothing else can change them.
 pub type Island { pub readonly terrain: Terrain, pub readonly summits: List<Summit> }

@@ -1,4 +1,5 @@
 // The grid of heights. The chart, the summits and every skyline are all read from it.
+import json { Json }
 import vectors { Vec2, vec2 }
 
 // Meters east (x) and north (y) of the middle of the island.
@@ -18,6 +19,7 @@ pub const sea_floor = -200
 
 pub type Offset = Int where -reach <= it <= reach
 pub data Node { east: Offset, north: Offset }
+pub Node is Json
 
 pub fn Node.point(self) -> Point { vec2(F64(@east * spacing), F64(@north * spacing)) }
 

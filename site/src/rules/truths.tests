@@ -1,5 +1,6 @@
 // A plain model of what can truly be said of two views, whichever clue the game prefers.
 import ./island { Island, Summit }
+import ./note { Note }
 import ./sighting { sightings_from }
 import ./skyline { skyline_from }
 import ./voyage { Fix }
@@ -20,6 +21,14 @@ fn look_at(summit: Summit, spot: Spot, shows: Bool) -> Look {
   turned = toward.x.atan2(toward.y).to_degrees() - F64(spot.bearing) / 10.0
   tallness = F64(summit.height) / toward.length()
   Look { aside: turned.floor_mod(360.0) - 180.0, tallness, shows }
+}
+
+// Whether the view from a spot is as a note says.
+pub fn bears_out(spot: Spot, note: Note) -> Bool {
+  (subject, other) = (look_at(note.subject, spot, true), look_at(note.other, spot, true))
+  if note.relation == :left_of { return subject.aside < other.aside }
+  distances = [note.subject, note.other].map(it => (it.node.point() - spot.point()).length())
+  (subject.aside - other.aside).abs() <= 3.0 and distances[0] < distances[1]
 }
 
 // How each clue that's true would begin.
