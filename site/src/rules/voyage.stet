@@ -1,6 +1,7 @@
 // A game of five islands: what the player may do next, and what they've scored.
 import json { Json }
 import ./itinerary { Leg, VoyageNumber, leg_count }
+import ./notes { Notes }
 import ./waters { Spot }
 
 pub const full_points = 100
@@ -38,8 +39,8 @@ pub proof fn a_better_guess_never_scores_less(near: Size, far: Size, few: Looks,
   claim points_for(near, few) >= points_for(far, many)
 }
 
-// A guess that has been made, and can't be taken back.
-pub data Fix { guess: Spot, answer: Spot, looks: Looks }
+// A guess that has been made, with the notes that led to it. Neither can be taken back.
+pub data Fix { guess: Spot, answer: Spot, looks: Looks, notes: Notes = Notes() }
 pub Fix is Json
 
 pub fn Fix.meters_off(self) -> Size { @guess.meters_to(@answer) }
@@ -52,16 +53,24 @@ pub fn Fix.points(self) -> Int {
 
 // `looks` counts the glimpses of the current island. While `is_revealed`, that island is the last
 // one in the log, and otherwise it's the one after. `glimpsed` is the spot that its first glimpse
-// was from, until the guess takes that into the log.
+// was from, and `notes` are those made on it, until the guess takes both into the log.
 pub type Voyage {
   pub readonly number: VoyageNumber,
   pub readonly log: List<Fix> = [],
   pub readonly looks: Looks = 0,
   pub readonly is_revealed: Bool = false,
   glimpsed: Spot? = none,
+  notes: Notes = Notes(),
 }
   claim if @is_revealed { 1 <= @log.size <= leg_count } else { @log.size < leg_count }
   claim @glimpsed is none or (@looks > 0 and not @is_revealed)
+  claim @notes.list.is_empty() or (@looks > 0 and not @is_revealed)
+  // Once the anchor is down, nothing changes that island's notes.
+  claim every method {
+    every leg: Leg {
+      if Int(leg) < (old @log).size { @notes_on(leg) == (old self).notes_on(leg) }
+    }
+  }
   // Once an island has been shown from a spot, nothing moves that spot or changes a guess.
   claim every method {
     @number == old @number and (old @log).is_prefix_of(@log) and every leg: Leg {
@@ -97,11 +106,27 @@ pub fn Voyage.true_spot(self, leg: Leg) -> Spot? {
   if leg == @leg() { @glimpsed } else { none }
 }
 
+pub fn Voyage.notes_on(self, leg: Leg) -> Notes {
+  if @log.get(Int(leg)) is some(fix) { return fix.notes }
+  if leg == @leg() { @notes } else { Notes() }
+}
+
+// Notes can change from an island's first look until its anchor, and then nothing else does.
+pub fn Voyage.set_notes(edit self, take notes: Notes) {
+  claim if old @looks > 0 and not old @is_revealed {
+    identical(self, Voyage { ..old self, notes: old notes }) and @notes_on(@leg()) == old notes
+  } else {
+    identical(self, old self)
+  }
+
+  if @is_guessing() { @notes = notes }
+}
+
 // `offered` is the puzzle's spot, which only counts if the island has none yet.
 pub fn Voyage.look(edit self, offered: Spot) -> Bool {
   claim result == (old @looks < most_looks and not old @is_revealed)
   claim @looks == old @looks + (if result { 1 } else { 0 })
-  claim @log == old @log and @is_revealed == old @is_revealed
+  claim @log == old @log and @is_revealed == old @is_revealed and @notes == old @notes
   claim if result {
     @true_spot(@leg()) == ((old self).true_spot(@leg()) else offered)
   }
@@ -120,14 +145,16 @@ pub fn Voyage.anchor(edit self, guess: Spot, offered: Spot) -> Bool {
   spec answer = (old self).true_spot((old self).leg()) else offered
   claim result == (old @looks > 0 and not old @is_revealed)
   claim if result {
-    @is_revealed and @log == old @log + [Fix { guess, answer, looks: old @looks }]
+    @is_revealed
+      and @log == old @log + [Fix { guess, answer, looks: old @looks, notes: old @notes }]
   }
 
   claim if not result { identical(self, old self) }
 
   if not @is_guessing() { return false }
-  @log.push(Fix { guess, answer: @glimpsed else offered, looks: @looks })
+  @log.push(Fix { guess, answer: @glimpsed else offered, looks: @looks, notes: @notes })
   @glimpsed = none
+  @notes = Notes()
   @is_revealed = true
   true
 }
@@ -136,7 +163,9 @@ pub fn Voyage.sail_on(edit self) -> Bool {
   claim result == (old @is_revealed and @log.size < leg_count)
   claim if result { @looks == 0 and not @is_revealed } else { identical(self, old self) }
   claim @log == old @log
-  claim if result { @true_spot(@leg()) is none }
+  claim if result {
+    @true_spot(@leg()) is none and @notes_on(@leg()).list.is_empty()
+  }
 
   if not @is_revealed or @is_over() { return false }
   @is_revealed = false

@@ -1,5 +1,6 @@
 import json
-import ./shapes { spot_at }
+import ./notes { notes_on }
+import ./shapes { spot_at, twin_peaks }
 
 expect [0, 150, 160, 400, 2620, 2630, 6800].map(off => points_for(off, 1))
   == [100, 100, 99, 90, 1, 0, 0]
@@ -45,4 +46,32 @@ test "a guess is scored against the first spot that was shown, however often it'
   expect voyage.anchor(guess, last)
   expect saved_and_read(voyage).log
     == [Fix { guess, answer: first, looks: if second is none { 1 } else { 2 } }]
+}
+
+test "notes are taken from the first look until the anchor, which fixes them" {
+  notes = notes_on(twin_peaks(), ["2 left of 1"])
+  var voyage = Voyage(7)
+  voyage.set_notes(notes)
+  expect voyage == Voyage(7) and voyage.look(far_north)
+
+  voyage.set_notes(notes)
+  voyage = saved_and_read(voyage)
+  expect voyage.look(far_north) and voyage.notes_on(:first) == notes
+  expect voyage.notes_on(:second) == Notes()
+
+  expect voyage.anchor(far_north, far_north) and voyage.total() == 85
+  voyage.set_notes(Notes())
+  expect voyage.sail_on() and voyage.look(far_north) and voyage.notes_on(:second) == Notes()
+  voyage.set_notes(notes_on(twin_peaks(), ["1 in front of 2"]))
+  expect saved_and_read(voyage).notes_on(:first) == notes
+}
+
+test "a voyage that was saved before there were notes has none" {
+  spot = `{"bearing":2150,"range":3000}`
+  log = `[{"guess":` + spot + `,"answer":` + spot + `,"looks":1}]`
+  voyage = json.decode<Voyage>(
+    `{"number":38,"log":` + log + `,"looks":1,"is_revealed":false,"glimpsed":` + spot + `}`
+  )
+  expect voyage.total() == 100 and voyage.is_guessing()
+  expect Leg.all.all(leg => voyage.notes_on(leg) == Notes())
 }
