@@ -43,7 +43,7 @@ main > header {
 
 h1 { margin: 0 auto 0 0; font-size: 1.9rem; font-style: italic; font-weight: 500 }
 
-main .row > button:not(.primary, .ghost) {
+main .row > button:not(.primary, .ghost), .notebook button {
   border: 1px solid var(--faint-ink);
   background: #fffaee;
 
@@ -105,7 +105,7 @@ main .row > button:not(.primary, .ghost) {
   font-size: 0.9rem;
 }
 
-.summits b {
+:is(.summits, .pad) b {
   display: inline-block;
   width: 1.5em;
   border-radius: 50%;
@@ -128,6 +128,41 @@ main .row > button:not(.primary, .ghost) {
 .passage input { flex: 1; min-width: 0 }
 .likeness { margin: 0; color: var(--faint-ink); font-size: 0.9rem; font-variant-numeric: tabular-nums }
 .red-ink { color: var(--sketch); text-decoration: underline dashed; text-underline-offset: 0.25em }
+
+/* Notes */
+
+main.noting {
+  grid-template-areas: "header header" "lookout chart" "orders chart" "notebook chart";
+  grid-template-rows: auto auto auto 1fr;
+  padding-bottom: 0;
+}
+
+.notebook {
+  grid-area: notebook;
+  display: flex;
+  flex-wrap: wrap;
+  align-content: start;
+  align-items: center;
+  gap: 0.25rem 0.6rem;
+  outline: none;
+  font-size: 0.85rem;
+  line-height: 1.1;
+}
+
+.notebook button { height: auto; min-height: 0; padding: 0 0.5rem; font: inherit; white-space: normal }
+.notebook p { margin: 0 }
+.notebook .fit { flex: 1 1 12rem }
+.refusal { color: var(--sketch); font-weight: bold }
+
+.notebook ol { display: flex; gap: 0.2rem; width: 100%; margin: 0; padding: 0; list-style: none }
+.notebook li { display: flex }
+.notebook li button { gap: 0.2rem; min-height: 1.8rem }
+
+.pad { display: flex; align-items: center; gap: 0.2rem }
+.pad > span { margin-right: 0.1rem; font-style: italic }
+.pad > button { height: 2.1rem; touch-action: manipulation }
+.notebook .pad > [aria-pressed="true"]:enabled { color: white; background: #1d5666 }
+.pad > [aria-pressed="true"] b { outline: 2px solid white }
 
 /* Dialogs */
 
@@ -165,6 +200,8 @@ dialog h2 { font-size: 1.5rem; outline: none }
   }
 
   .orders > .row > button { padding-inline: 0.6rem; font-size: 0.85rem }
+
+  main.noting { grid-template: "header" "lookout" "chart" "notebook" "orders" / minmax(0, 32rem); padding-bottom: 7rem }
 
   /* In a reveal, the chart takes just the height that the result and the clue leave free. */
   main.revealing {
@@ -226,6 +263,11 @@ dialog h2 { font-size: 1.5rem; outline: none }
     grid-template: "header ." "lookout ." "orders ." / minmax(0, 1fr) var(--side-width);
     gap: 0.25rem 0.75rem;
     padding: 0 0.5rem 0.25rem 0.8rem;
+  }
+
+  main.noting {
+    grid-template-areas: "header ." "lookout ." "notebook ." "orders .";
+    padding-bottom: 0.25rem;
   }
 
   main > header { gap: 0 0.2rem; padding-bottom: 0 }

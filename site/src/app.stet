@@ -9,6 +9,7 @@ import ./chart_table { ChartTable }
 import ./game
 import ./help { Help }
 import ./lookout { Lookout }
+import ./notebook { Notebook }
 import ./orders { Orders }
 import ./rules/itinerary { leg_count }
 
@@ -18,11 +19,12 @@ const config = site.Config { base: "./" }
 claim before router.replace(to) { to.as_str().starts_with("?") }
 
 view Page() {
-  <main class="light" class.revealing={game.stage is :revealed(_)}>
+  <main class="light" class.revealing={game.stage is :revealed(_)} class.noting={game.can_note} on.keydown={notebook.hear_key(event)}>
     <Masthead/>
     <Lookout/>
     <ChartTable/>
     <Orders/>
+    if game.can_note { <Notebook/> }
     <dialog.ConfirmDialog/>
     <toasts.ToastList/>
     <tooltips.Tooltips/>

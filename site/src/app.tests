@@ -8,6 +8,9 @@ test "the help gives the scoring and the keys, and closes again" {
   tab.click("Help")
   expect tab.has_text(role(:dialog), "A guess within 150 m gets 100 points, and every 25 m beyond")
   expect tab.has_text(role(:dialog), "Sail clockwise")
+  expect tab.has_text(role(:dialog), "In front means nearer, and within 3°.")
+  expect tab.has_text(role(:dialog), "2 L 1 notes “2 left of 1”")
+  expect tab.has_text(role(:dialog), "Take back the last note")
   tab.click("Got it")
   expect tab.count(role(:dialog)) == 0
 }

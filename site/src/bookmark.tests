@@ -3,11 +3,12 @@ import random
 import test_tabs { BrowserTab, css, open_blank_tab, wait }
 import ./rules/itinerary { VoyageNumber, puzzle_for }
 import ./rules/locker { Locker }
+import ./rules/notes { notes_on }
 import ./rules/shapes { spot_at }
 import ./rules/voyage { Voyage }
 import ./steps {
   follow_link, place_boat, caption, guess, heading, just_off, look_again, open_game, shows_land,
-  shows_view_from, start_voyage, tally, today,
+  listed_notes, press_keys, shows_view_from, start_voyage, tally, today,
 }
 
 with test_tabs
@@ -213,6 +214,21 @@ test "a page that moves before it has heard of a later guess doesn't save over i
   save_from_a_later_page(tab, locker_of(trips[3]))
   tab.click(button)
   expect_at(tab, trips[3])
+}
+
+test "a page that Back wakes has a later page's notes, and can't change them after its anchor" {
+  set_time_limit(2m)
+  var later = moments()[1]
+  tab = steps.resume(later)
+  later.set_notes(notes_on(puzzle_for(38, :first).island, ["2 left of 1"]))
+  save_from_a_later_page(tab, locker_of(later))
+  wake(tab)
+  expect listed_notes(tab) == ["2 left of 1"]
+
+  expect later.anchor(spot_at(215), spot_at(215))
+  save_from_a_later_page(tab, locker_of(later))
+  press_keys(tab, each("3 l 2", "backspace"))
+  expect_at(tab, later)
 }
 
 test "a page whose moves couldn't be saved still has them when it wakes" {

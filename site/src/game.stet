@@ -1,6 +1,8 @@
 // What the page knows, and all the ways that it can change.
 import ./frames { each_frame, eased, is_motion_reduced }
 import ./rules/itinerary { Leg, VoyageNumber, puzzle_for }
+import ./rules/note { Note }
+import ./rules/notes { Notes }
 import ./rules/sighting { Sighting, sightings_from }
 import ./rules/voyage { Fix, Voyage }
 import ./rules/waters { Progress, Spot, along, arrived }
@@ -24,6 +26,9 @@ pub type Stage = practice | waiting | guessing | revealed(Fix)
 pub var trip: Voyage? = none
 pub var boat: Spot? = south
 var is_cruising = not is_motion_reduced()
+
+// A voyage keeps its own notes, but these aren't saved.
+var practice_notes = Notes()
 
 // An earlier island that the player has gone back to, from the logbook.
 var revisited: Leg? = none
@@ -60,6 +65,9 @@ pub live sightings: List<Sighting> = if @is_exploring and @boat is some(boat) {
 } else {
   []
 }
+
+pub live can_note = @stage is :practice | :guessing
+pub live notes: Notes = @trip?.notes_on(@island_id.leg) else @practice_notes
 
 // A glimpse is from the spot that the voyage has kept, and a reveal ends at that same one.
 tested claim if @glimpse_left is not none {
@@ -100,6 +108,7 @@ fn clear_the_deck() {
   @revisited = none
   @glimpse_left = none
   @boat = none
+  @practice_notes = Notes()
 }
 
 fn stop_the_boat() {
@@ -118,6 +127,24 @@ task close_the_fog {
 
   await each_frame(@glimpse_length, elapsed => @glimpse_left = @glimpse_length - elapsed)
   @glimpse_left = none
+}
+
+// Returns false if there's no room for it.
+pub fn make_note(note: Note) -> Bool {
+  var changed = @notes
+  if not changed.add(note) { return false }
+  keep_notes(changed)
+  true
+}
+
+pub fn remove_note(note: Note) {
+  var changed = @notes
+  changed.remove(note)
+  keep_notes(changed)
+}
+
+fn keep_notes(take changed: Notes) {
+  if edit @trip is some(trip) { trip.set_notes(changed) } else { @practice_notes = changed }
 }
 
 pub fn drop_anchor() {

@@ -163,6 +163,27 @@ pub fn guess(tab: BrowserTab, spot: Spot) {
   tab.click("Drop anchor")
 }
 
+// The three buttons that make a note such as "2 left of 1".
+pub fn buttons_for(words: Str) -> List<Text> {
+  parts = words.words().list()
+  ["Summit {parts[0]}", parts[1..parts.size - 1].join(" "), "Summit {parts[parts.size - 1]}"]
+}
+
+pub fn make_notes(tab: BrowserTab, made: [Str]) {
+  for words in made {
+    for button in buttons_for(words) { tab.click(button) }
+  }
+}
+
+// Presses each of some keys, such as "2 l 1", wherever the focus is.
+pub fn press_keys(tab: BrowserTab, keys: Str) {
+  for key in keys.words() { tab.press(key) }
+}
+
+pub fn listed_notes(tab: BrowserTab) -> List<Text> { tab.texts(css(".notebook li")) }
+
+pub fn fit(tab: BrowserTab) -> Text { tab.texts(css(".fit")).join("") }
+
 pub fn heading(tab: BrowserTab) -> Text { tab.texts(css(".orders h2")).join("") }
 
 pub fn tally(tab: BrowserTab) -> Text { tab.texts(css(".tally")).join("") }
