@@ -2,7 +2,7 @@
 import browser
 import widgets/shortcuts { Command }
 import ./drawing/badge { badge_color }
-import ./drawing/chart { draw_chart, point_at }
+import ./drawing/chart { Tracing, draw_chart, point_at }
 import ./drawing/chart_marks
 import ./drawing/sheet { Sheet, keep_drawn }
 import ./game
@@ -47,8 +47,14 @@ fn steer_toward(event: PointerEvent) {
   game.steer_to(Spot.nearest_to(point_at(event.x / event.width, event.y / event.height)))
 }
 
+live tracing = Tracing(game.puzzle.island)
+
 fn keep_rings_drawn(canvas: HTMLCanvasElement) {
-  await keep_drawn(canvas, () => game.island_id, sheet => draw_chart(sheet, game.puzzle.island))
+  await keep_drawn(
+    canvas,
+    () => (game.island_id, game.notes),
+    sheet => draw_chart(sheet, game.puzzle.island, @tracing, game.notes.list),
+  )
 }
 
 fn keep_marks_drawn(canvas: HTMLCanvasElement) {

@@ -3,10 +3,12 @@ import browser
 import vectors { vec2 }
 import ../rules/contours { Level, Ring, height_labels, interval, levels_of, rings_at }
 import ../rules/island { Island }
+import ../rules/note { Note }
 import ../rules/terrain { Point }
 import ../rules/waters { direction, farthest, nearest }
 import ./badge { draw_badge }
 import ./colors { css, land_tint }
+import ./ruling { hatch, rule_line }
 import ./sheet { Pixel, Sheet, ink, paper }
 
 // The chart shows this many meters each way from the middle of the island.
@@ -21,6 +23,8 @@ const shallows = 30
 // A height's label needs this many pixels between it and any other.
 const label_room = 26.0
 
+pub const open_water = "#aed2d6"
+const note_ink = "#174652"
 const sea_ink = "#2c5d6b"
 const ring_ink = "#6b3a1e"
 
@@ -35,7 +39,14 @@ pub fn point_at(across: F64, down: F64) -> Point {
   vec2(2.0 * across - 1.0, 1.0 - 2.0 * down) * half_width
 }
 
-pub fn draw_chart(sheet: Sheet, island: Island) {
+// Tracing an island's rings is slow, so that isn't done again for each note.
+pub type Tracing { shallows: List<Ring>, levels: List<Level> }
+
+pub fn Tracing.new(island: Island) -> Tracing {
+  Tracing { shallows: rings_at(island.terrain, -shallows), levels: levels_of(island) }
+}
+
+pub fn draw_chart(sheet: Sheet, island: Island, tracing: Tracing, notes: [Note]) {
   claim before draw_badge(_, summit, at, _) {
     island.summits.get(draw_badge.calls.size) == summit
       and identical(at, to_pixel(sheet, summit.node.point()))
@@ -43,15 +54,17 @@ pub fn draw_chart(sheet: Sheet, island: Island) {
 
   claim draw_badge.calls.size == island.summits.size
 
-  draw_sea(sheet)
+  draw_sea(sheet, notes)
   draw_compass(sheet)
   draw_scale(sheet)
-  trace_rings(sheet, rings_at(island.terrain, -shallows))
+  trace_rings(sheet, tracing.shallows)
   sheet.fill("#e9f1e6")
 
-  levels = levels_of(island)
-  for level in levels { draw_level(sheet, level) }
-  for label in height_labels(island, levels, label_room / to_pixels(sheet, 1.0)) {
+  for level in tracing.levels { draw_level(sheet, level) }
+
+  // The lines go under the heights and the numbers.
+  for note in notes { rule_line(sheet, note.subject, note.other, note_ink, 1.2) }
+  for label in height_labels(island, tracing.levels, label_room / to_pixels(sheet, 1.0)) {
     sheet.label(label.words, to_pixel(sheet, label.point), "italic 11px", color: ring_ink)
   }
 
@@ -61,13 +74,15 @@ pub fn draw_chart(sheet: Sheet, island: Island) {
 }
 
 // The darker band is the open water, where a boat can be.
-fn draw_sea(sheet: Sheet) {
+fn draw_sea(sheet: Sheet, notes: [Note]) {
   middle = to_pixel(sheet, vec2(0.0, 0.0))
   sheet.circle(middle, to_pixels(sheet, rim))
   sheet.fill(paper)
   sheet.stroke(ink, 1.2)
   sheet.circle(middle, to_pixels(sheet, F64(farthest)))
-  sheet.fill("#aed2d6")
+  sheet.fill(open_water)
+  hatch(sheet, notes)
+  sheet.circle(middle, to_pixels(sheet, F64(farthest)))
   sheet.stroke(ink, 0.8)
   sheet.circle(middle, to_pixels(sheet, F64(nearest)))
   sheet.fill("#d5e7e2")
