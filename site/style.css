@@ -124,6 +124,19 @@ main .row > button:not(.primary, .ghost), .notebook button {
 .orders > .row > button { min-height: 2.75rem; padding-inline: 1rem }
 
 .comparison { display: grid; gap: 0.7rem }
+
+.verdicts {
+  display: flex;
+  flex-wrap: wrap;
+  gap: 0 1.2rem;
+  margin: 0;
+  padding: 0;
+  list-style: none;
+  font-size: 0.85rem;
+  line-height: 1.25;
+}
+
+.mistaken { color: var(--sketch) }
 .passage { display: flex; align-items: center; gap: 0.7rem; font-size: 0.9rem; white-space: nowrap }
 .passage input { flex: 1; min-width: 0 }
 .likeness { margin: 0; color: var(--faint-ink); font-size: 0.9rem; font-variant-numeric: tabular-nums }

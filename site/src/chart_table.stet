@@ -6,6 +6,7 @@ import ./drawing/chart { Tracing, draw_chart, point_at }
 import ./drawing/chart_marks
 import ./drawing/sheet { Sheet, keep_drawn }
 import ./game
+import ./rules/lesson { line_in_lesson }
 import ./rules/waters { Spot }
 
 pub type Order = clockwise | counterclockwise | closer | farther | anchor
@@ -48,12 +49,13 @@ fn steer_toward(event: PointerEvent) {
 }
 
 live tracing = Tracing(game.puzzle.island)
+live clue_line = if game.stage is :revealed(fix) { line_in_lesson(game.puzzle.island, fix) } else { none }
 
 fn keep_rings_drawn(canvas: HTMLCanvasElement) {
   await keep_drawn(
     canvas,
-    () => (game.island_id, game.notes),
-    sheet => draw_chart(sheet, game.puzzle.island, @tracing, game.notes.list),
+    () => (game.island_id, game.notes, @clue_line),
+    sheet => draw_chart(sheet, game.puzzle.island, @tracing, game.notes.list, @clue_line),
   )
 }
 

@@ -37,6 +37,8 @@ test "the logbook adds up the voyage, and a new one starts from nothing" {
     "{island_name(today, :fifth)} 0 m 2 85",
   ]
 
+  expect not tab.has_text(role(:dialog), "Notes")
+
   tab.click("Challenge a friend")
   message = tab.copied() else ""
   expect message.contains("375 of 500 points") and message.ends_with("/?voyage=20270301")

@@ -39,7 +39,10 @@ pub view Reveal(fix: Fix) {
     if fix.looks == most_looks { <small>" with −{second_look_cost} for looking again"</small> }
   </h2>
   <p class="lesson">{lesson_for(game.puzzle.island, fix)}</p>
-  <div id="comparison" class="comparison"><Passage/></div>
+  <div id="comparison" class="comparison">
+    if not fix.notes.list.is_empty() { <Verdicts fix={fix}/> }
+    <Passage/>
+  </div>
 
   // On a narrow screen, the buttons stay at the bottom, and can cover the words.
   <div class="row" on.mount={await watch_the_fold(element)}>
@@ -53,6 +56,14 @@ pub view Reveal(fix: Fix) {
       <Icon name={icons.rotate_ccw}/>"Sail it again"
     </button>
   </div>
+}
+
+view Verdicts(fix: Fix) {
+  <ol class="verdicts" aria-label="Your notes">
+    for note in fix.notes.list key note.words() {
+      <li class.mistaken={not note.is_true_from(fix.answer)}>{note.verdict(game.puzzle.island, fix.answer)}</li>
+    }
+  </ol>
 }
 
 view WayOn() {

@@ -182,6 +182,8 @@ pub fn press_keys(tab: BrowserTab, keys: Str) {
 
 pub fn listed_notes(tab: BrowserTab) -> List<Text> { tab.texts(css(".notebook li")) }
 
+pub fn verdicts(tab: BrowserTab) -> List<Text> { tab.texts(css(".verdicts li")) }
+
 pub fn fit(tab: BrowserTab) -> Text { tab.texts(css(".fit")).join("") }
 
 pub fn heading(tab: BrowserTab) -> Text { tab.texts(css(".orders h2")).join("") }

@@ -2,14 +2,14 @@
 import browser
 import vectors { vec2 }
 import ../rules/contours { Level, Ring, height_labels, interval, levels_of, rings_at }
-import ../rules/island { Island }
+import ../rules/island { Island, Summit }
 import ../rules/note { Note }
 import ../rules/terrain { Point }
 import ../rules/waters { direction, farthest, nearest }
 import ./badge { draw_badge }
 import ./colors { css, land_tint }
 import ./ruling { hatch, rule_line }
-import ./sheet { Pixel, Sheet, ink, paper }
+import ./sheet { Pixel, Sheet, ink, paper, red_ink }
 
 // The chart shows this many meters each way from the middle of the island.
 const half_width = 3750.0
@@ -46,7 +46,7 @@ pub fn Tracing.new(island: Island) -> Tracing {
   Tracing { shallows: rings_at(island.terrain, -shallows), levels: levels_of(island) }
 }
 
-pub fn draw_chart(sheet: Sheet, island: Island, tracing: Tracing, notes: [Note]) {
+pub fn draw_chart(sheet: Sheet, island: Island, tracing: Tracing, notes: [Note], clue_line: (Summit, Summit)?) {
   claim before draw_badge(_, summit, at, _) {
     island.summits.get(draw_badge.calls.size) == summit
       and identical(at, to_pixel(sheet, summit.node.point()))
@@ -64,6 +64,7 @@ pub fn draw_chart(sheet: Sheet, island: Island, tracing: Tracing, notes: [Note])
 
   // The lines go under the heights and the numbers.
   for note in notes { rule_line(sheet, note.subject, note.other, note_ink, 1.2) }
+  if clue_line is some((from, to)) { rule_line(sheet, from, to, red_ink, 2.0) }
   for label in height_labels(island, tracing.levels, label_room / to_pixels(sheet, 1.0)) {
     sheet.label(label.words, to_pixel(sheet, label.point), "italic 11px", color: ring_ink)
   }

@@ -3,7 +3,7 @@ import ./clue {
   Clue, Views, the_plainest_clue_is_true, is_plainest, are_paired, is_search_for, is_true,
   has_moved_most, shows_in_both,
 }
-import ./island { Island }
+import ./island { Island, Summit }
 import ./sight { field_of_view }
 import ./sighting { Sighting }
 import ./voyage { Fix, bullseye }
@@ -21,6 +21,15 @@ const plainly_moved = 2.0
 data Pair { left: Int, right: Int }
 
 pub fn lesson_for(island: Island, fix: Fix) -> Text { words_for(clue_for(Views(island, fix))) }
+
+// The two summits, if the lesson speaks of the line through them.
+pub fn line_in_lesson(island: Island, fix: Fix) -> (Summit, Summit)? {
+  match clue_for(Views(island, fix)) {
+    :swapped(left, right) | :farther_apart(left, right) | :closer_together(left, right) =>
+      (island.summits[left - 1], island.summits[right - 1])
+    else => none
+  }
+}
 
 fn clue_for(views: Views) -> Clue {
   claim is_plainest(result, views)

@@ -159,6 +159,19 @@ test "whatever a clue says is true of the two views" {
   expect untrue == []
 }
 
+test "a line is ruled just if the clue speaks of one, through the two summits that it names" {
+  puzzle = puzzle_for(7, each(Leg.first, Leg.fifth))
+  for degrees in 0..360 by 2 {
+    fix = Fix { guess: spot_at(degrees), answer: puzzle.answer, looks: 1 }
+    clue = lesson_for(puzzle.island, fix)
+    line = line_in_lesson(puzzle.island, fix)
+    expect (line is not none) == clue.contains("the line through them")
+    (left, right) = line else continue
+    expect clue.starts_with("In the sketch, summit {left.number} is left of {right.number}.")
+      or clue.starts_with("Summits {left.number} and {right.number} are")
+  }
+}
+
 // With few summits to compare, a guess that's far off often gets one of the subtlest clues.
 test "whatever a clue says is true from all round an island of one or two summits" {
   seed = each(0..6)

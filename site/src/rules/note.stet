@@ -1,7 +1,8 @@
 // What a player notes of how two summits stand, and where that's true.
 import json { Json }
-import ./island { Summit }
+import ./island { Island, Summit }
 import ./sight { across_of, field_of_view }
+import ./sighting { sightings_from }
 import ./waters { Spot }
 
 // One summit is only in front of another if they stand at most this many degrees apart.
@@ -35,4 +36,19 @@ pub fn Note.is_true_from(self, spot: Spot) -> Bool {
     :in_front_of => degrees_left.abs() <= in_line + hair
       and (other - spot.point()).length() - (subject - spot.point()).length() > hair
   }
+}
+
+// Such as "3 left of 2: true (3 was hidden)", for the sketch that was made from this spot.
+pub fn Note.verdict(self, island: Island, spot: Spot) -> Text {
+  sketch = sightings_from(island, spot)
+  hidden = [@subject.number, @other.number].filter(
+    number => sketch.any(seen => seen.summit.number == number and seen.is_hidden())
+  )
+  remark = match hidden {
+    [one] => " ({one} was hidden)"
+    [one, another] => " ({one} and {another} were hidden)"
+    else => ""
+  }
+
+  "{@words()}: {@is_true_from(spot)}{remark}"
 }

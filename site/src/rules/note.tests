@@ -76,6 +76,20 @@ test "a hidden summit counts where it stands" {
   expect note_on(puzzle.island, "3 left of 2").is_true_from(puzzle.answer)
 }
 
+test "a verdict names the summits that the sketch hid, in the note's order" {
+  puzzle = puzzle_for(7, :fifth)
+  verdict = each(
+    "2 left of 1: true",
+    "1 in front of 4: false",
+    "6 left of 2: false (6 was hidden)",
+    "2 left of 6: true (6 was hidden)",
+    "5 left of 3: true (5 and 3 were hidden)",
+    "3 left of 5: false (3 and 5 were hidden)",
+  )
+  note = note_on(puzzle.island, verdict.cut(':').0)
+  expect note.verdict(puzzle.island, puzzle.answer) == verdict
+}
+
 test "a note is true just where a plain model of the view bears it out" {
   seed = each(0..4)
   var rng = random.new(seed)

@@ -95,6 +95,17 @@ pub fn Voyage.total(self) -> Int {
   @log.sum(fix => fix.points())
 }
 
+// How many of the anchored islands' notes were true from their true spots, and how many there were.
+pub fn Voyage.note_tally(self) -> (Int, Int) {
+  claim 0 <= result.0 <= result.1
+  claim (result.1 == 0) == every fix in @log { fix.notes.list.is_empty() }
+
+  (
+    @log.sum(fix => fix.notes.list.count(note => note.is_true_from(fix.answer))),
+    @log.sum(fix => fix.notes.list.size),
+  )
+}
+
 pub fn Voyage.is_guessing(self) -> Bool { @looks > 0 and not @is_revealed }
 
 // Where an island was sketched from, if the player has seen it. It's saved with the voyage, since a
