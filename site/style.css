@@ -206,13 +206,20 @@ dialog h2 { font-size: 1.5rem; outline: none }
   .orders > .row {
     position: fixed;
     inset: auto 0 0;
+    flex-wrap: nowrap;
     justify-content: center;
     padding: 0.5rem;
     border-top: 1px solid var(--rule);
     background: var(--paper);
   }
 
-  .orders > .row > button { padding-inline: 0.6rem; font-size: 0.85rem }
+  .orders > .row > button {
+    flex: 0 1 auto;
+    padding: 0 0.6rem;
+    font-size: 0.85rem;
+    line-height: 1.1;
+    white-space: normal;
+  }
 
   main.noting { grid-template: "header" "lookout" "chart" "notebook" "orders" / minmax(0, 32rem); padding-bottom: 7rem }
 
@@ -254,15 +261,6 @@ dialog h2 { font-size: 1.5rem; outline: none }
     position: absolute;
     inset: 100% 0 auto;
     height: var(--buttons-height);
-  }
-
-  .orders > .row > button.more {
-    position: absolute;
-    inset: -1.1rem 0.5rem auto auto;
-    height: 1.5rem;
-    min-height: 0;
-    padding-block: 0;
-    border-radius: 1rem;
   }
 }
 
@@ -328,15 +326,6 @@ dialog h2 { font-size: 1.5rem; outline: none }
     font-size: 0.85rem;
     line-height: 1.1;
     white-space: normal;
-  }
-
-  .orders > .row > button.more {
-    position: absolute;
-    inset: auto calc(100% + 0.75rem) 0 auto;
-    height: 1.5rem;
-    min-height: 0;
-    border-radius: 1rem;
-    white-space: nowrap;
   }
 
   /* A dialog that's too long to fit keeps its buttons at the bottom. */

@@ -112,6 +112,8 @@ test "on any narrow screen, the page says that there's more to read just when th
 
     sign = tab.bounding_box("More to read")
     expect sign.y >= 0.0 and sign.y + sign.height <= F64(height)
+    expect sign.y >= tab.bounding_box(css(".orders > .row")).y
+    expect not tab.overflows_horizontally(css(".orders > .row, .orders button"))
     tab.click("More to read")
     wait_for_frame()
     expect is_in_sight(tab, ".lesson") and is_in_sight(tab, ".likeness")

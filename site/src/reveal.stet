@@ -46,15 +46,17 @@ pub view Reveal(fix: Fix) {
 
   // On a narrow screen, the buttons stay at the bottom, and can cover the words.
   <div class="row" on.mount={await watch_the_fold(element)}>
+    <WayOn/>
+    <button on.click={game.sail_the_passage()}>
+      <Icon name={icons.rotate_ccw}/>"Sail it again"
+    </button>
+
+    // This comes last, so that when it goes, the way on doesn't slide under the player's finger.
     if @has_more_to_read {
       <button class="more" on.click={Window.scroll_to("result")}>
         "More to read"<Icon name={icons.arrow_down}/>
       </button>
     }
-    <WayOn/>
-    <button on.click={game.sail_the_passage()}>
-      <Icon name={icons.rotate_ccw}/>"Sail it again"
-    </button>
   </div>
 }
 

@@ -51,6 +51,8 @@ fn expect_readable(tab: BrowserTab, screen: Screen) {
   expect tab.is_visible("More to read") == has_more
   if not has_more { return }
 
+  sign = tab.bounding_box("More to read")
+  expect not reveal_words.any(part => tab.bounding_box(css(part)).overlaps(sign))
   tab.click("More to read")
   wait_for_frame()
   expect out_of_sight(tab, screen, reveal_words) == []
