@@ -120,8 +120,15 @@ main .row > button:not(.primary, .ghost), .notebook button {
 .orders > h2 { margin: 0; font-size: 1.4rem; outline: none }
 .orders > h2 small { color: var(--faint-ink); font-size: 0.9rem; font-weight: normal }
 .orders > p { margin: 0 }
-.orders > .row { margin-top: 0.2rem }
-.orders > .row > button { min-height: 2.75rem; padding-inline: 1rem }
+.orders > .row { flex-wrap: nowrap; margin-top: 0.2rem }
+
+.orders > .row > button {
+  flex: 0 1 auto;
+  min-height: 2.75rem;
+  padding: 0 1rem;
+  line-height: 1.1;
+  white-space: normal;
+}
 
 .comparison { display: grid; gap: 0.7rem }
 
@@ -150,13 +157,16 @@ main.noting {
   padding-bottom: 0;
 }
 
+.noting .orders { gap: 0.4rem }
+
 .notebook {
   grid-area: notebook;
   display: flex;
   flex-wrap: wrap;
   align-content: start;
-  align-items: center;
-  gap: 0.25rem 0.6rem;
+  align-items: start;
+  gap: 0.2rem 0.6rem;
+  margin-top: -0.3rem;
   outline: none;
   font-size: 0.85rem;
   line-height: 1.1;
@@ -164,12 +174,12 @@ main.noting {
 
 .notebook button { height: auto; min-height: 0; padding: 0 0.5rem; font: inherit; white-space: normal }
 .notebook p { margin: 0 }
-.notebook .fit { flex: 1 1 12rem }
-.refusal { color: var(--sketch); font-weight: bold }
+.remarks { flex: 1 1 11rem; align-self: center; font-size: 0.8rem; line-height: 1.05 }
+.refusal { color: var(--sketch) }
 
 .notebook ol { display: flex; gap: 0.2rem; width: 100%; margin: 0; padding: 0; list-style: none }
 .notebook li { display: flex }
-.notebook li button { gap: 0.2rem; min-height: 1.8rem }
+.notebook li button { flex: 1; gap: 0.2rem; min-height: 1.8rem }
 
 .pad { display: flex; align-items: center; gap: 0.2rem }
 .pad > span { margin-right: 0.1rem; font-style: italic }
@@ -185,6 +195,23 @@ dialog h2 { font-size: 1.5rem; outline: none }
 .logbook tr { --row-background: var(--paper) }
 .help h3 { font-size: 1.05rem }
 .help li + li { margin-top: 0.3rem }
+
+/* On a phone held either way, the pad and the notes each fill one row. */
+
+@media (max-width: 56rem) and (orientation: portrait), (max-width: 36rem),
+  (orientation: landscape) and (max-height: 30rem) and (width <= 62rem) {
+  .notebook { gap: 0; margin-top: 0 }
+  .notebook, .remarks { font-size: 0.75rem; line-height: 1.15 }
+  .pad, .remarks { flex-basis: 100% }
+  .pad > button { flex: 1; min-width: 0; padding: 0 }
+  .pad > .relation { flex: 1.7; line-height: 1 }
+  .notebook ol:has(li) { margin-block: 0.2rem }
+  .notebook li button { padding: 0 0.25rem; line-height: 1 }
+  .remarks { order: 1 }
+
+  /* The line is kept for it, so that placing the boat moves nothing. */
+  .notebook:has(li) .fit { min-height: 1lh }
+}
 
 /* On a narrow screen, all is in one column, and the buttons stay at the bottom. */
 
@@ -206,22 +233,33 @@ dialog h2 { font-size: 1.5rem; outline: none }
   .orders > .row {
     position: fixed;
     inset: auto 0 0;
-    flex-wrap: nowrap;
     justify-content: center;
     padding: 0.5rem;
     border-top: 1px solid var(--rule);
     background: var(--paper);
   }
 
-  .orders > .row > button {
-    flex: 0 1 auto;
-    padding: 0 0.6rem;
-    font-size: 0.85rem;
-    line-height: 1.1;
-    white-space: normal;
+  .orders > .row > button { padding-inline: 0.6rem; font-size: 0.85rem }
+
+  main.noting {
+    grid-template: "header" "lookout" "chart" "notebook" "orders" / minmax(0, 32rem);
+    padding-bottom: 0;
   }
 
-  main.noting { grid-template: "header" "lookout" "chart" "notebook" "orders" / minmax(0, 32rem); padding-bottom: 7rem }
+  .noting .orders { height: max-content; padding-bottom: 7rem }
+
+  /* Where there's the height for it, the chart gives up just enough to keep the notes in sight too.
+     They stack upward from the pad, so that stays under the player's finger. */
+  @media (min-height: 46rem) {
+    main.noting {
+      grid-template-rows: auto auto minmax(15rem, max-content) auto minmax(3.6rem, 1fr);
+      height: 100svh;
+    }
+
+    .noting .chart-table { display: flex; flex-direction: column; align-items: center }
+    .noting .chart { height: min(100vw - 1.6rem, 32rem); min-height: 0 }
+    .notebook { flex-wrap: wrap-reverse }
+  }
 
   /* In a reveal, the chart takes just the height that the result and the clue leave free. */
   main.revealing {
@@ -289,6 +327,18 @@ dialog h2 { font-size: 1.5rem; outline: none }
   .lookout .layers { max-width: max(80svh, 19rem); margin-inline: auto }
   .lookout figcaption { margin-top: 0.55rem; font-size: 0.8rem; line-height: 1.15 }
 
+  /* With verdicts, the words may outgrow the screen, so they scroll under the view. */
+  main:has(.verdicts) .lookout {
+    position: sticky;
+    top: 0;
+    z-index: 1;
+    margin-top: 0;
+    padding-top: 0.4rem;
+    background: var(--paper);
+
+    @media (width < 46rem) { .layers { max-width: 15rem } }
+  }
+
   .chart-table {
     position: fixed;
     inset: 0 0.5rem 3.25rem auto;
@@ -306,27 +356,21 @@ dialog h2 { font-size: 1.5rem; outline: none }
     white-space: nowrap;
   }
 
-  .orders, .comparison { gap: 0.2rem }
+  .orders, .noting .orders, .comparison { gap: 0.2rem }
   .orders { font-size: 0.875rem; line-height: 1.25 }
   .orders > h2 { font-size: 1rem }
   .orders > h2 small, .passage, .likeness { font-size: 0.8rem }
+  .verdicts { font-size: 0.8rem; line-height: 1.1 }
 
   .orders > .row {
     position: fixed;
     inset: auto 0.5rem 0.4rem auto;
-    flex-wrap: nowrap;
     justify-content: center;
     gap: 0.4rem;
     width: var(--side-width);
   }
 
-  .orders > .row > button {
-    flex: 0 1 auto;
-    padding: 0 0.5rem;
-    font-size: 0.85rem;
-    line-height: 1.1;
-    white-space: normal;
-  }
+  .orders > .row > button { padding-inline: 0.5rem; font-size: 0.85rem }
 
   /* A dialog that's too long to fit keeps its buttons at the bottom. */
   .logbook, .help { gap: 0.4rem; padding: 0.6rem 1rem 0 }

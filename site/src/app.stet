@@ -19,7 +19,12 @@ const config = site.Config { base: "./" }
 claim before router.replace(to) { to.as_str().starts_with("?") }
 
 view Page() {
-  <main class="light" class.revealing={game.stage is :revealed(_)} class.noting={game.can_note} on.keydown={notebook.hear_key(event)}>
+  <main
+    class="light"
+    class.revealing={game.stage is :revealed(_)}
+    class.noting={game.can_note}
+    on.keydown={notebook.hear_key(event)}
+  >
     <Masthead/>
     <Lookout/>
     <ChartTable/>

@@ -49,7 +49,12 @@ fn steer_toward(event: PointerEvent) {
 }
 
 live tracing = Tracing(game.puzzle.island)
-live clue_line = if game.stage is :revealed(fix) { line_in_lesson(game.puzzle.island, fix) } else { none }
+
+live clue_line = if game.stage is :revealed(fix) {
+  line_in_lesson(game.puzzle.island, fix)
+} else {
+  none
+}
 
 fn keep_rings_drawn(canvas: HTMLCanvasElement) {
   await keep_drawn(

@@ -80,7 +80,9 @@ pub view Logbook(trip: Voyage, on.close) {
       }
     </data_table.Table>
     (true_notes, all_notes) = trip.note_tally()
-    if all_notes > 0 { <p class="note-tally">"Notes: {true_notes} of {all_notes} true"</p> }
+    if all_notes > 0 {
+      <p class="note-tally">"Notes: {true_notes} of {all_notes} true"</p>
+    }
     <p class="muted">"Choose an island to sail its passage again."</p>
     <div class="row">
       <button class="primary" on.click={bookmark.set_sail_anywhere()}>

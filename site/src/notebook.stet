@@ -91,7 +91,12 @@ pub view Notebook() {
   // This takes the focus from a note that's removed. On the chart, a second Enter would anchor.
   <section id="notebook" class="notebook" aria-label="Notes" tabindex="-1">
     <Pad/>
-    <p class="fit" role="status">{how_they_fit()}</p>
+    <div class="remarks">
+      <p class="fit" role="status">{how_they_fit()}</p>
+      if @was_refused {
+        <p class="refusal" role="alert">"Four notes at most. Remove one first."</p>
+      }
+    </div>
     <ol>
       for note in game.notes.list key note.words() {
         <li>
@@ -101,9 +106,6 @@ pub view Notebook() {
         </li>
       }
     </ol>
-    if @was_refused {
-      <p class="refusal" role="alert">"Four notes at most. Remove one first."</p>
-    }
   </section>
 }
 

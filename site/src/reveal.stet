@@ -63,7 +63,9 @@ pub view Reveal(fix: Fix) {
 view Verdicts(fix: Fix) {
   <ol class="verdicts" aria-label="Your notes">
     for note in fix.notes.list key note.words() {
-      <li class.mistaken={not note.is_true_from(fix.answer)}>{note.verdict(game.puzzle.island, fix.answer)}</li>
+      <li class.mistaken={not note.is_true_from(fix.answer)}>
+        {note.verdict(game.puzzle.island, fix.answer)}
+      </li>
     }
   </ol>
 }

@@ -46,7 +46,13 @@ pub fn Tracing.new(island: Island) -> Tracing {
   Tracing { shallows: rings_at(island.terrain, -shallows), levels: levels_of(island) }
 }
 
-pub fn draw_chart(sheet: Sheet, island: Island, tracing: Tracing, notes: [Note], clue_line: (Summit, Summit)?) {
+pub fn draw_chart(
+  sheet: Sheet,
+  island: Island,
+  tracing: Tracing,
+  notes: [Note],
+  clue_line: (Summit, Summit)?,
+) {
   claim before draw_badge(_, summit, at, _) {
     island.summits.get(draw_badge.calls.size) == summit
       and identical(at, to_pixel(sheet, summit.node.point()))
