@@ -28,7 +28,28 @@ pub Note is Json
 // Such as "2 left of 1".
 pub fn Note.words(self) -> Text { "{@subject.number} {@relation.words} {@other.number}" }
 
+spec fn place_in_view(spot: Spot, summit: Summit) -> F64 { across_of(spot, summit.node.point()) }
+
+spec fn distance(spot: Spot, summit: Summit) -> F64 {
+  (summit.node.point() - spot.point()).length()
+}
+
 pub fn Note.is_true_from(self, spot: Spot) -> Bool {
+  // The figures are written out, so that a slip in a constant can't change the claim too.
+  spec apart = ((place_in_view(spot, @other) - place_in_view(spot, @subject)) * 1.92).to_degrees()
+  spec nearer_by = distance(spot, @other) - distance(spot, @subject)
+  claim if @relation == :left_of { result == (apart > 1e-9) }
+  claim if @relation == :in_front_of { result == (apart.abs() <= 3.0 + 1e-9 and nearer_by > 1e-9) }
+
+  // Whatever the thresholds, a player who checks a true note against the view finds it so.
+  claim if result and @relation == :left_of {
+    place_in_view(spot, @subject) < place_in_view(spot, @other)
+  }
+
+  claim if result and @relation == :in_front_of {
+    distance(spot, @subject) < distance(spot, @other)
+  }
+
   (subject, other) = (@subject.node.point(), @other.node.point())
   degrees_left = ((across_of(spot, other) - across_of(spot, subject)) * field_of_view).to_degrees()
   match @relation {

@@ -58,14 +58,20 @@ pub fn Notes.first_broken(self, spot: Spot) -> Note? {
   @list.first_where(note => not note.is_true_from(spot))
 }
 
+spec fn is_whole(spot: Spot) -> Bool { spot.bearing % 10 == 0 and spot.range % 100 == 0 }
+
 // Whether any spot at a whole degree and a whole 100 m fits every note.
 pub fn Notes.leave_water(self) -> Bool {
-  claim result == any spot: Spot {
-    spot.bearing % 10 == 0 and spot.range % 100 == 0 and @first_broken(spot) is none
-  }
+  claim result == any spot: Spot { is_whole(spot) and @first_broken(spot) is none }
 
   for degrees in 0..360 {
-    for hundreds in nearest / 100..=farthest / 100 {
+    for hundreds in nearest / 100..farthest / 100 + 1 {
+      invariant every tried: Spot {
+        if is_whole(tried) and (tried.bearing, tried.range) < (degrees * 10, hundreds * 100) {
+          @first_broken(tried) is not none
+        }
+      }
+
       spot = Spot { bearing: degrees * 10, range: hundreds * 100 }
       if @first_broken(spot) is none { return true }
     }

@@ -38,6 +38,11 @@ pub fn sightings_from(island: Island, spot: Spot) -> List<Sighting> {
     seen.summit == island.summits[i] and seen.summit.number == i + 1
   }
 
+  // A note is judged by these same places.
+  claim every seen in result {
+    identical(seen.across, across_of(spot, seen.summit.node.point()))
+  }
+
   claim every seen in result {
     seen.is_hidden() == is_covered(island.terrain, spot, seen.summit)
   }
@@ -62,6 +67,7 @@ fn line_to(summit: Summit, spot: Spot) -> (Ray, F64) {
 
 fn sight_of(terrain: Terrain, spot: Spot, summit: Summit) -> Sighting {
   claim result.summit == summit and result.is_hidden() == is_covered(terrain, spot, summit)
+  claim identical(result.across, across_of(spot, summit.node.point()))
 
   (ray, distance) = line_to(summit, spot)
   Sighting {
