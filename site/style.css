@@ -196,6 +196,10 @@ dialog h2 { font-size: 1.5rem; outline: none }
 .help h3 { font-size: 1.05rem }
 .help li + li { margin-top: 0.3rem }
 
+/* The help is too long for most screens, so its button stays at the bottom. */
+.help { padding-bottom: 0 }
+.help .row { position: sticky; bottom: 0; padding-block: 0.5rem; background: var(--paper) }
+
 /* On a phone held either way, the pad and the notes each fill one row. */
 
 @media (max-width: 56rem) and (orientation: portrait), (max-width: 36rem),
@@ -375,5 +379,5 @@ dialog h2 { font-size: 1.5rem; outline: none }
   /* A dialog that's too long to fit keeps its buttons at the bottom. */
   .logbook, .help { gap: 0.4rem; padding: 0.6rem 1rem 0 }
   .logbook :is(th, td) { height: auto; padding-block: 0.3rem }
-  :is(.logbook, .help) .row { position: sticky; bottom: 0; padding-block: 0.5rem; background: var(--paper) }
+  .logbook .row { position: sticky; bottom: 0; padding-block: 0.5rem; background: var(--paper) }
 }

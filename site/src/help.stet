@@ -29,10 +29,10 @@ pub view Help(on.close) {
       </li>
       <li>
         <strong>"Notes. "</strong>
-        "From your first look until you anchor, you can keep four, for free. Press a summit's "
-        "number, then “left of” or “in front of”, and then another's. In front means nearer, and "
-        "within {in_line.to_fixed(0)}°. A hidden summit counts where it stands. The chart hatches "
-        "the water where a note would be false. Press a note to remove it."
+        "From your first look until you anchor, you can keep four, for free. Beside “Note”, press "
+        "a summit's number, then “left of” or “in front of”, and then another's. "
+        "In front means nearer, and within {in_line.to_fixed(0)}°. A hidden summit counts where it "
+        "stands. The chart hatches the water where a note would be false. Press a note to remove it."
       </li>
       <li>
         <strong>"Score. "</strong>

@@ -118,3 +118,15 @@ test "the practice island's notes are in sight too, even beside a link's button"
   press_keys(tab, "3 f 2 2 f 1 1 f 4 3 f 4 3 f 1")
   expect tab.count(css(".refusal")) == 1 and are_in_sight(tab, screen, notebook)
 }
+
+test "the help's button is in sight, though the notes have made the help longer" {
+  set_time_limit(2m)
+  tab = open_game("/")
+  tab.click("Help")
+  for screen in [laptop, upright] {
+    tab.resize(screen.width, screen.height)
+    wait(1s)
+    (button, help) = (tab.bounding_box("Got it"), tab.bounding_box(css(".help")))
+    expect screen.holds(button) and button.y + button.height <= help.y + help.height
+  }
+}
