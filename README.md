@@ -45,10 +45,10 @@ all. A glimpse pauses while the tab is hidden.
 
 ### Notes
 
-From an island's first look until you anchor, you can note how two summits stand. Press a summit's
-number, then "left of" or "in front of", and then another summit's. By keys, that's `2` `L` `1` or `2`
-`F` `1`. Press a note to remove it. Backspace drops a half-made note, or else removes the last one.
-None of this costs anything, moves the boat or pauses a glimpse.
+From an island's first look until you anchor, you can note how two summits stand. Beside "Note", press
+a summit's number, then "left of" or "in front of", and then another summit's. By keys, that's `2` `L`
+`1` or `2` `F` `1`, wherever the focus is. Press a note to remove it. Backspace drops a half-made note,
+or else removes the last one. None of this costs anything, moves the boat or pauses a glimpse.
 
 - "2 left of 1" is true from a spot if summit 2 stands left of summit 1 in the view from there. Exactly
   in line isn't left. "2 in front of 1" is true if they stand at most 3° apart, and summit 2 is the
@@ -67,8 +67,12 @@ None of this costs anything, moves the boat or pauses a glimpse.
 ### On a phone
 
 At 390 by 800, 844 by 390 and 667 by 375, as at 1280 by 720, notes are made and removed with the whole
-ring in sight, and nothing covers a glimpse. Their verdicts count among a reveal's words, and "More to
-read" covers neither the slider nor the clue.
+ring in sight, and nothing covers a glimpse. On a phone, they come before the page's other words, which
+may need a scroll. On an upright one that's at least 736 pixels high, the chart shrinks just enough to
+make room for them. On a shorter one, it keeps its size, and the notes are a scroll away.
+
+The notes' verdicts count among a reveal's words. "More to read" is in the row of buttons, so it covers
+neither the slider nor the clue.
 
 On a narrow screen, the chart shrinks in a reveal to make room for the result and the whole clue. At
 390 by 800, those are in sight with the view, the chart and the buttons. While any of a reveal's words
@@ -78,8 +82,9 @@ On a phone held sideways (577 to 992 pixels wide, and up to 480 high), the chart
 and the buttons stay at the right. The view and the words are at the left, and scroll if they have to.
 At 844 by 390 and 667 by 375, the view, the chart, the heights and the buttons are in sight at every
 stage. At 844 by 390, so are a reveal's result and its whole clue, and the view is at least 300 pixels
-wide. "More to read" shows while any of a reveal's words are below the screen. These layouts are only
-tested, in Chromium and with one font.
+wide. "More to read" shows while any of a reveal's words are below the screen. If there are verdicts,
+the words scroll under the view, which is a little smaller on a screen under 736 pixels wide. These
+layouts are only tested, in Chromium and with one font.
 
 ### The view
 
@@ -184,6 +189,32 @@ greatest angle, if that's 2° or more. A tie goes to the lower number. Failing a
   nearer to a summit or farther from it. The tests are examples, and a separate, plain model for
   about 7,000 pairs of spots.
 
+**Water is left clear just where the view would bear out every note.** So true notes never hatch the
+true spot. Places that differ by under a billionth of a degree or a meter count as equal.
+- Proved: a note is true from a spot just when its rule says so, by the same places across the view
+  that the sightings have. The note that's named for a boat is the first that's false there, and none
+  is named only if all are true. Notes leave "little or no water" just when no spot at a whole degree
+  and a whole 100 m fits them all.
+- Only tested: the hatching and the lines. The hatching is drawn from each note's exact shape, apart
+  from the rule, and the tests compare both with a plain model of the view. Pixels within about 35 m
+  of an edge are left out of that, though the edges in five examples are checked to a degree. Also
+  working out where a summit appears, the words of the messages and verdicts, the logbook's count,
+  and that the red line is the clue's.
+
+**Until you anchor, notes give nothing away.** The rules that take a note and fit it to the boat are
+never handed the true spot. A note is saved with its two summits' places, so that the logbook can judge
+it without raising its island again.
+- Only tested: that the page's words and the chart's water are the same for two different true spots.
+
+**Anchoring fixes an island's notes, and they never change a score.**
+- Proved: an island has at most four notes, in the order made, and no two about the same two summits.
+  A new one is refused only if there are four about other pairs. A voyage takes notes only between an
+  island's first look and its anchor, and doing so changes nothing else in it. The anchor keeps them
+  as they were, nothing changes them afterward, and the next island has none. The total depends only
+  on the guesses, the true spots and the looks.
+- Only tested: saving and loading them, older saves, the practice island's notes, and that making one
+  leaves the boat and the glimpse alone.
+
 **The scoring is fair.** A miss is measured to the nearest 10 m.
 - Proved: an island allows two looks, and one guess after at least one of them. Nothing that a
   voyage does changes an earlier guess. A miss of up to 150 m gets 100 points, each 25 m or part of
@@ -196,4 +227,5 @@ greatest angle, if that's 2° or more. A tie goes to the lower number. Failing a
 
 The page uses Stet's look, icons, dialog, toasts, tooltips, shortcuts and extra/data_table. It leaves
 out extra/zoomable, since a drag on the chart has to steer the boat, and the whole ring of water has
-to stay in sight.
+to stay in sight. Notes use plain buttons, and not widgets/menus, whose boxes could cover the ring or a
+glimpse. A refused note isn't a toast, for the same reason.
