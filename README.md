@@ -12,6 +12,13 @@ one has only been tried in Chromium.
     stet test --thorough --scripts   # runs the tests, and needs Chromium
     stet release                     # writes the site to site/dist, which works in any folder
 
+## Open question
+
+**What should a second look give where the sketch hides summit 1?** That's about one cooled island in
+seven, such as voyage 16's third. Steam there would seem to rise from the peak in front, and the spot
+can't move, since links are shared. So for now such an island doesn't stir, and the look still costs
+15 points. The player is warned of that, and the lack of steam tells them that summit 1's top is hidden.
+
 ## Limits
 
 - **No puzzle's island or spot may change,** since people share links to them. An island isn't saved,
@@ -30,7 +37,7 @@ one has only been tried in Chromium.
 
 1. **Practice.** Drag the boat round the first island, and the view follows it.
 2. **Take a look.** A voyage has five islands. The fog lifts for 10 seconds on the first, and for 6
-   on the last. A second look costs 15 points.
+   on the last. A second look costs 15 points, and can make a cooled island steam.
 3. **Place your boat** in the ring of darker water, by pointer or arrow keys, and drop anchor. A
    guess within 150 m gets 100 points, and every 25 m beyond that costs one. On a button, a held
    Enter or a quick second one doesn't go on to take a look or drop anchor.
@@ -42,6 +49,18 @@ same islands. A reload keeps your score and the looks that you've used, but not 
 anchored. A tab keeps them for every voyage that it has sailed, so coming back to one takes it up
 where it was, even if it's over. Leaving a voyage forgets that one, and closing the tab forgets them
 all. A glimpse pauses while the tab is hidden.
+
+### Steam
+
+The practice island and a voyage's first two always steam from summit 1. The other three have cooled,
+and each starts cool, whatever you did on the one before.
+
+- A cooled island stirs for your second look, and steams from summit 1. That glimpse's caption is "Steam
+  marks summit 1". Every other glimpse's is "What the sailor saw".
+- An island that has stirred goes on steaming in its reveal, after a reload and from the logbook too.
+  That follows from the looks and the spot that are saved, so it holds for older saves.
+- It stays cool, in its reveal too, if you anchor after one look, or if its sketch hides summit 1's top.
+  The words before the first look are the same either way, so they give nothing away.
 
 ### Notes
 
@@ -120,16 +139,20 @@ steaming puzzle in 3,000 needs. After eight refusals, the leg borrows its island
 - Only tested: that voyage 7's islands are fair, on all five legs. That's also checked on any call
   that borrows one, which would panic before it gave an unfair puzzle.
 
-**If an island steams, summit 1 can be seen in its sketch.** A cooled island may hide it. In practice
-or a reveal, the plume rises from behind any ground that hides summit 1. A summit is hidden if another
-hill covers its top, however slightly. Ground within 350 m of it counts as its own hill, so on a rare
-island, a longer ridge can hide its own summit. A steaming sketch also avoids a spot where summit 1's
-own hill covers its top by more than 8 m.
+**If an island steams, summit 1 can be seen in its sketch.** A cooled island may hide it, and then never
+stirs. In practice or a reveal, the plume rises from behind any ground that hides summit 1. A summit is
+hidden if another hill covers its top, however slightly. Ground within 350 m of it counts as its own
+hill, so on a rare island, a longer ridge can hide its own summit. A steaming sketch also avoids a spot
+where summit 1's own hill covers its top by more than 8 m, so about one more cooled island in 1,000
+never stirs.
 - Proved: a summit counts as hidden just when a sample of the ground, over 350 m short of it, looks
   higher. On a leg that steams, none does for summit 1 from the spot that the puzzle chooses.
 - Only tested: that the samples lie 12.5 m apart and miss little of a crest, and that 350 m tells
   one hill from another as the valleys in the picture do. Also that a plume is drawn at summit 1 on
   just the legs that steam.
+
+**Until your second look, a cooled island shows no steam.** That look costs and lasts the same whether
+or not the island stirs, and steam changes no score or clue.
 
 **Every voyage's link always leads to the same islands and spots.**
 - Only tested: the summits' heights and the spot of 22 puzzles, and the whole grid and the spot of
