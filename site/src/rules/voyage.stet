@@ -117,6 +117,11 @@ pub fn Voyage.true_spot(self, leg: Leg) -> Spot? {
   if leg == @leg() { @glimpsed } else { none }
 }
 
+pub fn Voyage.looks_at(self, leg: Leg) -> Looks {
+  if @log.get(Int(leg)) is some(fix) { return fix.looks }
+  if leg == @leg() { @looks } else { 0 }
+}
+
 pub fn Voyage.notes_on(self, leg: Leg) -> Notes {
   if @log.get(Int(leg)) is some(fix) { return fix.notes }
   if leg == @leg() { @notes } else { Notes() }

@@ -31,6 +31,16 @@ test "a voyage visits each leg in turn, and ends on the fifth" {
 
 fn saved_and_read(voyage: Voyage) -> Voyage { json.decode<Voyage>(json.encode(voyage)) }
 
+fn looks_of(voyage: Voyage) -> List<Looks> { Leg.all.map(leg => voyage.looks_at(leg)) }
+
+test "each island has its own count of looks, which outlasts its anchor and a save" {
+  var voyage = Voyage(7)
+  expect voyage.look(far_north) and voyage.look(far_north) and looks_of(voyage) == [2, 0, 0, 0, 0]
+  expect voyage.anchor(far_north, far_north) and looks_of(voyage) == [2, 0, 0, 0, 0]
+  expect voyage.sail_on() and looks_of(voyage) == [2, 0, 0, 0, 0]
+  expect voyage.look(far_north) and looks_of(saved_and_read(voyage)) == [2, 1, 0, 0, 0]
+}
+
 test "a guess is scored against the first spot that was shown, however often it's saved" (
   first: Spot,
   second: Spot?,
