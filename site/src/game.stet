@@ -4,6 +4,7 @@ import ./rules/itinerary { Leg, VoyageNumber, puzzle_for }
 import ./rules/note { Note }
 import ./rules/notes { Notes }
 import ./rules/sighting { Sighting, sightings_from }
+import ./rules/steam { stirs }
 import ./rules/voyage { Fix, Voyage }
 import ./rules/waters { Progress, Spot, along, arrived }
 
@@ -56,6 +57,10 @@ pub live glimpse_length = F64(@island_id.leg.glimpse_seconds * 1000)
 // From its first glimpse on, an island keeps its spot, even if a newer page would choose another.
 pub live true_spot: Spot = @trip?.true_spot(@island_id.leg) else @puzzle.answer
 
+live looks = @trip?.looks_at(@island_id.leg) else 0
+pub live has_stirred = stirs(@island_id.leg, @looks, @puzzle.island, @true_spot)
+pub live is_steaming = @island_id.leg.steams or @has_stirred
+
 // Until the guess is in, the view mustn't follow the boat or number its summits.
 pub live is_exploring = @stage is :practice | :revealed(_)
 pub live eye: Spot? = if @is_exploring { @boat } else { @glimpse_left.map(_ => @true_spot) }
@@ -79,6 +84,11 @@ tested claim if @stage is :revealed(fix) { @true_spot == fix.answer }
 // Until the guess is in, the view is only ever a glimpse, and has no numbers.
 tested claim if @stage is :waiting | :guessing {
   @sightings.is_empty() and (@eye is none or @glimpse_left is not none)
+}
+
+// Until its own second look, a cooled island has no steam.
+tested claim if @is_steaming and not @island_id.leg.steams {
+  if @stage is :revealed(fix) { fix.looks == 2 } else { @stage == :guessing and @trip?.looks == 2 }
 }
 
 pub fn take_up(take voyage: Voyage) {

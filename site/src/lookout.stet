@@ -49,14 +49,14 @@ fn fog_thickness() -> F64 {
 fn keep_sky_drawn(canvas: HTMLCanvasElement) {
   await keep_drawn(
     canvas,
-    () => (game.island_id, game.eye, @fog, @seconds),
+    () => (game.island_id, game.is_steaming, game.eye, @fog, @seconds),
     sheet => draw_sky(sheet),
   )
 }
 
 fn draw_sky(sheet: Sheet) {
   draw_backdrop(sheet, @weather, @seconds)
-  if game.island_id.leg.steams
+  if game.is_steaming
       and game.eye is some(eye)
       and sightings_from(game.puzzle.island, eye).first() is some(vent) {
     draw_steam(sheet, panorama.to_pixel(sheet, vent.across, vent.rise), @seconds, 1.0 - @fog)
@@ -105,7 +105,7 @@ pub view Lookout() {
 
 view Caption() {
   if game.glimpse_left is some(left) {
-    <span>"What the sailor saw"</span>
+    <span>if game.has_stirred { "Steam marks summit 1" } else { "What the sailor saw" }</span>
     <span role="timer">"The fog closes in {(left / 1000.0).ceil().to_fixed(0)} s"</span>
   } else if game.eye is some(eye) {
     <span>"From {eye.describe()}"</span>

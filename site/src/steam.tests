@@ -1,0 +1,223 @@
+// The steam that a second look raises on a cooled island.
+import test_tabs { BrowserTab, css, open_blank_tab, wait }
+import ./rules/itinerary { Leg, VoyageNumber, island_name, puzzle_for }
+import ./rules/shapes { spot_at }
+import ./rules/waters { Spot, along }
+import ./steps {
+  at_island, caption, follow_link, heading, look_again, place_boat, resume, shows_land,
+  shows_view_from, view_pixel, wait_for_frame,
+}
+
+with test_tabs
+
+// How many degrees right of the middle a plume is, just above the height of summit 1's top. Clouds
+// and fog change smoothly from side to side, so only a plume stands out from the mean of its sides.
+fn plume_angle(tab: BrowserTab, number: VoyageNumber, leg: Leg, spot: Spot) -> F64? {
+  (_, top) = view_pixel(tab, puzzle_for(number, leg).island.summits[0], spot)
+  width = tab.bounding_box(css("#sky")).width
+  angles = List.filled_by(97, i => F64(i - 48) / 2.0)
+  var found: F64? = none, strongest = 25
+
+  // Two puffs in three are as gray as the dawn sky, so this reads three puffs' heights.
+  for y in [0.003, 0.011, 0.019].map(above => top - above * width) {
+    sky = angles.map(angle => tab.color_at(css("#sky"), width * (0.5 + angle / 110.0), y))
+    for i in 4..angles.size - 4 {
+      (left, here, right) = (sky[i - 4], sky[i], sky[i + 4])
+      contrast = (here.r - (left.r + right.r) / 2).abs() + (here.b - (left.b + right.b) / 2).abs()
+      if contrast > strongest {
+        found = angles[i]
+        strongest = contrast
+      }
+    }
+  }
+
+  found
+}
+
+pub fn steams_at(tab: BrowserTab, number: VoyageNumber, leg: Leg, degrees: F64) -> Bool {
+  angle = plume_angle(tab, number, leg, puzzle_for(number, leg).answer) else return false
+  angle.is_near(degrees, 1.0)
+}
+
+fn is_cool(tab: BrowserTab, number: VoyageNumber, leg: Leg) -> Bool {
+  plume_angle(tab, number, leg, puzzle_for(number, leg).answer) is none
+}
+
+fn steams_from_summit_1(tab: BrowserTab, number: VoyageNumber, leg: Leg, spot: Spot) -> Bool {
+  angle = plume_angle(tab, number, leg, spot) else return false
+  (x, _) = view_pixel(tab, puzzle_for(number, leg).island.summits[0], spot)
+  angle.is_near((x / tab.bounding_box(css("#sky")).width - 0.5) * 110.0, 1.0)
+}
+
+fn reload(tab: BrowserTab) {
+  tab.reload()
+  tab.set_frame_rate(4)
+  wait(1s)
+}
+
+fn look_twice(tab: BrowserTab, leg: Leg) {
+  tab.click("Take a look")
+  wait(1s * leg.glimpse_seconds + 1s)
+  tab.click(look_again)
+  wait(1s)
+}
+
+fn anchor_at(tab: BrowserTab, spot: Spot) {
+  place_boat(tab, spot)
+  tab.click("Drop anchor")
+  wait(1s)
+}
+
+const third_spot = spot_at(95, range: 2700)
+
+test "a cooled island steams for the second look alone, which shows the same skyline for as long" {
+  set_time_limit(3m)
+  puzzle = puzzle_for(42, :third)
+  expect puzzle.answer == third_spot
+  tab = resume(at_island(42, :third))
+  tab.set_reduced_motion(each(false, true))
+  reload(tab)
+  expect is_cool(tab, 42, :third)
+
+  for (button, words) in [
+    ("Take a look", "What the sailor saw"),
+    (look_again, "Steam marks summit 1"),
+  ] {
+    tab.click(button)
+    expect caption(tab) == [words, "The fog closes in 8 s"]
+    wait(7500ms)
+    expect caption(tab) == [words, "The fog closes in 1 s"]
+    expect shows_view_from(tab, puzzle.island.terrain, third_spot)
+    expect steams_at(tab, 42, :third, 2.0) == (button == look_again)
+    expect is_cool(tab, 42, :third) == (button != look_again)
+    wait(1500ms)
+    expect caption(tab) == ["Fog hides the island"] and is_cool(tab, 42, :third)
+  }
+
+  reload(tab)
+  expect caption(tab) == ["Fog hides the island"] and is_cool(tab, 42, :third)
+}
+
+test "an island that has stirred steams in its reveal, wherever the boat is, and after a reload" {
+  set_time_limit(3m)
+  tab = resume(at_island(42, :third))
+  look_twice(tab, :third)
+  anchor_at(tab, third_spot)
+  expect heading(tab) == "Spot on! 0 m off, for 85 points with −15 for looking again"
+  expect caption(tab) == ["From the east (95°), 2.7 km out", "Left to right: 3, 1, 2 (4 is hidden)"]
+  expect steams_at(tab, 42, :third, 2.0)
+
+  place_boat(tab, spot_at(270))
+  wait(1s)
+  expect steams_from_summit_1(tab, 42, :third, spot_at(270))
+  reload(tab)
+  expect steams_at(tab, 42, :third, 2.0)
+}
+
+test "the plume keeps to summit 1 while the boat sails" {
+  set_time_limit(3m)
+  tab = resume(at_island(42, :third))
+  look_twice(tab, :third)
+  anchor_at(tab, spot_at(200))
+  expect steams_from_summit_1(tab, 42, :third, spot_at(200))
+
+  tab.set_frame_rate(30)
+  wait(2s)
+  progress = tab.value(css(".passage input")).to_int() else panic("a slider has a number")
+  expect 100 < progress < 900
+  expect steams_from_summit_1(tab, 42, :third, along(spot_at(200), third_spot, progress))
+}
+
+test "after one look, the reveal is cool, before and after a reload" {
+  set_time_limit(3m)
+  tab = resume(at_island(42, :third))
+  tab.click("Take a look")
+  anchor_at(tab, third_spot)
+  expect heading(tab) == "Spot on! 0 m off, for 100 points" and is_cool(tab, 42, :third)
+  reload(tab)
+  expect shows_land(tab) and is_cool(tab, 42, :third)
+}
+
+test "the next island starts cool, and stirs after a reload, from a peak that isn't the tallest" {
+  set_time_limit(3m)
+  tab = resume(at_island(42, :third))
+  look_twice(tab, :third)
+  anchor_at(tab, third_spot)
+  tab.click("Next island")
+  tab.click("Take a look")
+  wait(1s)
+  expect caption(tab)[0] == "What the sailor saw" and is_cool(tab, 42, :fourth)
+
+  reload(tab)
+  tab.click(look_again)
+  expect caption(tab) == ["Steam marks summit 1", "The fog closes in 7 s"]
+  wait(6500ms)
+  expect steams_at(tab, 42, :fourth, 3.0)
+  wait(1500ms)
+  expect caption(tab) == ["Fog hides the island"]
+}
+
+test "from the logbook, just the cooled islands that had two looks steam" {
+  set_time_limit(4m)
+  tab = follow_link(42)
+  for leg in Leg.all {
+    if leg is :third | :fifth { look_twice(tab, leg) } else { tab.click("Take a look") }
+    anchor_at(tab, puzzle_for(42, leg).answer)
+    if leg != :fifth { tab.click("Next island") }
+  }
+
+  for leg in [Leg.third, Leg.fourth, Leg.fifth] {
+    tab.click("Open the logbook")
+    expect tab.texts(css(".logbook h2")) == ["Master surveyor, with 470 of 500 points"]
+    tab.click("Revisit {island_name(42, leg)}")
+    wait(1s)
+    expect steams_from_summit_1(tab, 42, leg, puzzle_for(42, leg).answer) == (leg != :fourth)
+    expect is_cool(tab, 42, leg) == (leg == :fourth)
+  }
+}
+
+test "an island that never cooled steams on both looks, with the usual caption" {
+  set_time_limit(3m)
+  leg = each(Leg.first, Leg.second)
+  tab = resume(at_island(38, leg))
+  for button in ["Take a look", look_again] {
+    tab.click(button)
+    wait(1s)
+    expect caption(tab)[0] == "What the sailor saw"
+    expect steams_from_summit_1(tab, 38, leg, puzzle_for(38, leg).answer)
+    wait(10s)
+  }
+}
+
+test "where the sketch hides summit 1, no steam marks the peak in front, and the reveal is cool" {
+  set_time_limit(3m)
+  tab = resume(at_island(16, :third))
+  look_twice(tab, :third)
+  expect caption(tab)[0] == "What the sailor saw" and shows_land(tab) and is_cool(tab, 16, :third)
+  anchor_at(tab, spot_at(350, range: 3300))
+  expect heading(tab) == "Spot on! 0 m off, for 85 points with −15 for looking again"
+  expect caption(tab)[1] == "Left to right: 2, 3, 4 (1 is hidden)" and is_cool(tab, 16, :third)
+
+  place_boat(tab, spot_at(170))
+  wait(1s)
+  expect plume_angle(tab, 16, :third, spot_at(170)) is none
+}
+
+// The saved spot isn't the puzzle's, which hides summit 1.
+test "an older page's save steams by the looks and the spot that it records" {
+  set_time_limit(3m)
+  looks = each(1, 2)
+  spot = `{"bearing":1700,"range":3000}`
+  fix = `{"guess":` + spot + `,"answer":` + spot + `,"looks":` + "{looks}}"
+  log = [fix, fix, fix].join(",")
+  tab = open_blank_tab()
+  tab.store(
+    :tab,
+    "voyage",
+    `{"trip":{"number":16,"log":[` + log + `],"looks":` + "{looks}" + `,"is_revealed":true}}`,
+  )
+  tab.visit("/?voyage=16")
+  tab.set_frame_rate(4)
+  wait(1s)
+  expect shows_land(tab) and steams_from_summit_1(tab, 16, :third, spot_at(170)) == (looks == 2)
+}
