@@ -7,6 +7,10 @@ test "the help gives the scoring and the keys, and closes again" {
   tab = start_voyage()
   tab.click("Help")
   expect tab.has_text(role(:dialog), "A guess within 150 m gets 100 points, and every 25 m beyond")
+  expect tab.has_text(
+    role(:dialog),
+    "The other three have cooled, and only steam for a second look.",
+  )
   expect tab.has_text(role(:dialog), "Sail clockwise")
   expect tab.has_text(role(:dialog), "In front means nearer, and within 3°.")
   expect tab.has_text(role(:dialog), "2 L 1 notes “2 left of 1”")

@@ -28,6 +28,11 @@ pub view Help(on.close) {
         "It always comes from the left, so the shadows are no compass."
       </li>
       <li>
+        <strong>"Steam. "</strong>
+        "It marks summit 1 on the first two islands. The other three have cooled, and only steam "
+        "for a second look. If that look has no steam, nearer ground hides summit 1's top."
+      </li>
+      <li>
         <strong>"Notes. "</strong>
         "From your first look until you anchor, you can keep four, for free. Beside “Note”, press "
         "a summit's number, then “left of” or “in front of”, and then another's. "

@@ -34,6 +34,7 @@ test "each island's chart and glimpse are of its own grid, and its fog and steam
     expect shows_chart_of(tab, puzzle.island.terrain) and not shows_land(tab)
     expect tab.is_visible("{seconds} seconds")
     expect tab.has_text(css(".orders"), "Summit 1 is still steaming") == steams
+    expect tab.has_text(css(".orders"), "on a second look, summit 1 will steam") == not steams
 
     tab.click("Take a look")
     wait(1s * seconds - 500ms)

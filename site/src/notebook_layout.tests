@@ -1,9 +1,11 @@
 // What a player can see while making notes, and of their verdicts.
 import test_tabs { BoundingBox, BrowserTab, css, wait }
 import ./rules/shapes { spot_at }
+import ./ruling { is_clear }
+import ./steam { steams_at }
 import ./steps {
-  at_island, buttons_for, heading, listed_notes, look_again, open_game, place_boat, press_keys,
-  resume, verdicts, wait_for_frame,
+  at_island, buttons_for, caption, heading, listed_notes, look_again, make_notes, open_game,
+  place_boat, press_keys, resume, verdicts, wait_for_frame,
 }
 
 with test_tabs
@@ -107,6 +109,29 @@ test "the longest notes fit with a refusal, and their verdicts under a second lo
   place_boat(tab, spot_at(80))
   tab.tap("Drop anchor")
   expect_verdicts_within_reach(tab, screen)
+}
+
+fn clear_water(tab: BrowserTab) -> List<Bool> {
+  List.filled_by(36, i => is_clear(tab, spot_at(10 * i)))
+}
+
+test "a second look's plume and caption are in sight with the ring, and the notes are as they were" {
+  set_time_limit(5m)
+  screen = each(upright, sideways, small_sideways)
+  tab = look_at_six_summits(screen)
+  make_notes(tab, ["2 left of 1", "1 left of 4"])
+  wait(7s)
+  water = clear_water(tab)
+  expect water.has(true) and water.has(false)
+
+  // The player may have scrolled down to read, while the fog was closed.
+  tab.scroll_by(css("#sky"), 0.0, each(0.0, 2000.0))
+  tab.tap(look_again)
+  wait(1s)
+  expect caption(tab)[0] == "Steam marks summit 1" and steams_at(tab, 7, :fifth, 8.0)
+  expect are_in_sight(tab, screen, notebook)
+  expect tab.bounding_boxes(css("figcaption span")).count(box => screen.holds(box)) == 2
+  expect listed_notes(tab) == ["2 left of 1", "1 left of 4"] and clear_water(tab) == water
 }
 
 test "the practice island's notes are in sight too, even beside a link's button" {

@@ -69,7 +69,7 @@ view Approach() {
     if @leg.steams {
       "Summit 1 is still steaming, so you can tell it from the others."
     } else {
-      "This island has cooled, so there's no steam to mark summit 1."
+      "This island has cooled, but on a second look, summit 1 will steam unless its top is hidden."
     }
   </p>
   <div class="row">

@@ -203,6 +203,12 @@ test "where the sketch hides summit 1, no steam marks the peak in front, and the
   expect plume_angle(tab, 16, :third, spot_at(170)) is none
 }
 
+test "the words before the first look don't tell whether the sketch hides summit 1" {
+  words =
+    [u32(42), u32(16)].map(number => resume(at_island(number, :third)).texts(css(".orders p")))
+  expect words[0] == words[1] and words[0][0].ends_with("will steam unless its top is hidden.")
+}
+
 // The saved spot isn't the puzzle's, which hides summit 1.
 test "an older page's save steams by the looks and the spot that it records" {
   set_time_limit(3m)
