@@ -105,7 +105,9 @@ pub view Lookout() {
 
 view Caption() {
   if game.glimpse_left is some(left) {
-    <span>if game.has_stirred { "Steam marks summit 1" } else { "What the sailor saw" }</span>
+    <span>
+      if game.has_stirred { "Steam marks summit 1" } else { "What the sailor saw" }
+    </span>
     <span role="timer">"The fog closes in {(left / 1000.0).ceil().to_fixed(0)} s"</span>
   } else if game.eye is some(eye) {
     <span>"From {eye.describe()}"</span>

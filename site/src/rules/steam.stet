@@ -1,12 +1,22 @@
 // When a cooled island steams again.
 import ./island { Island }
 import ./itinerary { Leg }
-import ./sighting { shows_vent }
+import ./sighting { is_covered, shows_vent }
 import ./voyage { Looks, most_looks }
 import ./waters { Spot }
 
 // A cooled island stirs for its second look. Its spot wasn't chosen to show summit 1, though, and
 // if that's hidden, a plume would seem to rise from the peak in front. So then it stays cool.
 pub fn stirs(leg: Leg, looks: Looks, island: Island, true_spot: Spot) -> Bool {
+  claim result
+    == (leg is :third | :fourth | :fifth and looks == 2 and shows_vent(island, true_spot))
+
+  // Nobody pays for steam that stands on a hill in front of summit 1.
+  claim if result {
+    any summit in island.summits {
+      summit.number == 1 and not is_covered(island.terrain, true_spot, summit)
+    }
+  }
+
   not leg.steams and looks == most_looks and shows_vent(island, true_spot)
 }

@@ -71,6 +71,13 @@ pub type Voyage {
       if Int(leg) < (old @log).size { @notes_on(leg) == (old self).notes_on(leg) }
     }
   }
+  // An island's looks are never taken back, and only the one that's being played can gain any.
+  claim every method {
+    every leg: Leg {
+      @looks_at(leg) == (old self).looks_at(leg)
+        or (leg == @leg() and @is_guessing() and @looks_at(leg) == (old self).looks_at(leg) + 1)
+    }
+  }
   // Once an island has been shown from a spot, nothing moves that spot or changes a guess.
   claim every method {
     @number == old @number and (old @log).is_prefix_of(@log) and every leg: Leg {
@@ -118,6 +125,11 @@ pub fn Voyage.true_spot(self, leg: Leg) -> Spot? {
 }
 
 pub fn Voyage.looks_at(self, leg: Leg) -> Looks {
+  claim if Int(leg) < @log.size { result == @log[Int(leg)].looks }
+  claim if Int(leg) >= @log.size {
+    result == (if Int(leg) == @log.size and not @is_revealed { @looks } else { 0 })
+  }
+
   if @log.get(Int(leg)) is some(fix) { return fix.looks }
   if leg == @leg() { @looks } else { 0 }
 }
