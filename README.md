@@ -25,7 +25,7 @@ can't move, since links are shared. So for now such an island doesn't stir, and 
   and is raised again from the voyage's number.
 - **Any part of a steaming summit is enough.** On voyage 59's second island, summit 1 clears the hill
   in front by under a meter, so the steam seems to be summit 3's. About one steaming sketch in 125
-  clears by under 10 m, which is a pixel or so.
+  clears by under 10 m, which is a pixel or so. That little is enough for a cooled island to stir, too.
 - **Twins are sought only among the sampled spots.** In about a quarter of puzzles, an unsampled spot
   1 km or more away shares 85% to 90% of the sketch. On voyage 72's fourth island, a guess at 295°,
   2.8 km out, matches 89% and is 5,480 m off.
@@ -90,6 +90,9 @@ ring in sight, and nothing covers a glimpse. On a phone, they come before the pa
 may need a scroll. On an upright one that's at least 736 pixels high, the chart shrinks just enough to
 make room for them. On a shorter one, it keeps its size, and the notes are a scroll away.
 
+At those three phone sizes, a second look's plume, caption and countdown are in sight with the whole
+ring. At 390 by 800, the words before a first look are a scroll away.
+
 The notes' verdicts count among a reveal's words. "More to read" is in the row of buttons, so it covers
 neither the slider nor the clue.
 
@@ -146,13 +149,19 @@ hill, so on a rare island, a longer ridge can hide its own summit. A steaming sk
 where summit 1's own hill covers its top by more than 8 m, so about one more cooled island in 1,000
 never stirs.
 - Proved: a summit counts as hidden just when a sample of the ground, over 350 m short of it, looks
-  higher. On a leg that steams, none does for summit 1 from the spot that the puzzle chooses.
+  higher. On the first two legs, none does for summit 1 from the spot that the puzzle chooses. A
+  cooled island only stirs if none does from its true spot.
 - Only tested: that the samples lie 12.5 m apart and miss little of a crest, and that 350 m tells
-  one hill from another as the valleys in the picture do. Also that a plume is drawn at summit 1 on
-  just the legs that steam.
+  one hill from another as the valleys in the picture do. Also the 8 m limit, that a cooled
+  island does stir where summit 1 shows, and that a plume is drawn at summit 1 just when it should be.
 
 **Until your second look, a cooled island shows no steam.** That look costs and lasts the same whether
 or not the island stirs, and steam changes no score or clue.
+- Proved: only the last three islands stir, and only with two looks. Each island has its own count of
+  looks, which is 0 until you reach it, never goes down, and can't change after its anchor.
+- Only tested: that the page has no steam on a cooled island before its second look, which is checked
+  after every event of every page test. Also the captions, the second look's length, reloads, revisits
+  and older saves. The rules for scores and clues are never told whether there's steam.
 
 **Every voyage's link always leads to the same islands and spots.**
 - Only tested: the summits' heights and the spot of 22 puzzles, and the whole grid and the spot of
