@@ -117,13 +117,16 @@ The light is always from the left, so it doesn't give the bearing away.
 
 The rules are in site/src/rules, the canvas code is in site/src/drawing, and the state and the views
 are in site/src. The proofs are about calls that return, and none covers a canvas's pixels. That the
-page hands each rule the right values is only tested.
+page hands each rule the right values is only tested. So is the geometry that the proved rules share:
+the distance between two spots, where a summit appears in a view, and how tall it looks. The rules about
+looks, guesses and notes hold for one sailing of a voyage. Leaving it, or opening its link in a new tab,
+starts it afresh.
 
 **The chart and every skyline come from one grid of heights.** The shapes that raise an island are
 thrown away once the grid is filled, so there's nothing else to draw from.
-- Proved: the summits are just the nodes of 250 m or more that top all others for 250 m each way,
-  where a tie goes to the northeast. A summit's height is the grid's height at that place.
-- Only tested: reading the grid, at its nodes and between them. The rings and their labels lie at
+- Proved: a point of the grid is a summit just when it's at least 250 m high, and tops all others for
+  250 m each way. A tie goes to the northeast. A summit's height is the grid's height at that place.
+- Only tested: reading the grid, at its points and between them. The rings and their labels lie at
   the grid's heights. On each island of one voyage, the chart's tints follow the grid, and the
   painted skyline matches a separate, plain model of the view to within four pixels. The lettering
   of heights and compass points was only checked by eye.
@@ -131,29 +134,36 @@ thrown away once the grid is filled, so there's nothing else to draw from.
 **A viewpoint is rejected if a distant sampled one looks nearly identical.** The game samples 216
 spots, at every fifth degree and three distances. "Distant" is 1 km or more. "Nearly identical" is
 when two silhouettes, laid over each other, share at least 85% of the area that either covers.
-- Proved: no puzzle has such a twin, and an island is refused only if every viewpoint that's offered
-  has one. The percentage follows that formula.
-- Only tested: tracing the skylines and measuring the distances, each against a plain model, and
-  that the samples cover the open water.
+- Proved: none of those 216 spots is both distant from a puzzle's spot and nearly identical to it. A
+  spot between them may be (see Limits). An island is refused only if every viewpoint that's tried on
+  it has such a twin. The percentage follows that formula.
+- Only tested: tracing the skylines, against a plain model, which viewpoints are tried, and that the
+  samples cover the open water.
 
 **The search for a fair island ends.** If an island is refused, another is raised, which about one
-steaming puzzle in 3,000 needs. After eight refusals, the leg borrows its island from voyage 7.
-- Proved: the search always ends, and raises at most one island more than its limit.
-- Only tested: that voyage 7's islands are fair, on all five legs. That's also checked on any call
-  that borrows one, which would panic before it gave an unfair puzzle.
+steaming puzzle in 3,000 needs. After eight refusals, the island is borrowed from voyage 7.
+- Proved: the search always ends, and raises at most one island beyond the refusals that it allows.
+- Only tested: that all five of voyage 7's islands are fair. That's also checked on any call that
+  borrows one, which would panic before it gave an unfair puzzle.
+
+**A summit is hidden if another hill covers its top, however slightly.** Otherwise it counts as seen,
+even if too little of it shows to make out. Steam, clues, captions and the notes' verdicts all go by
+this. Ground within 350 m of a summit counts as its own hill, so on a rare island, a longer ridge can
+hide its own summit.
+- Proved: the game samples the ground along the line of sight, and a summit is hidden just when a
+  sample that's over 350 m short of it looks higher.
+- Only tested: that the samples lie 12.5 m apart and miss little of a crest, and that 350 m tells
+  one hill from another as the valleys in the picture do.
 
 **If an island steams, summit 1 can be seen in its sketch.** A cooled island may hide it, and then never
-stirs. In practice or a reveal, the plume rises from behind any ground that hides summit 1. A summit is
-hidden if another hill covers its top, however slightly. Ground within 350 m of it counts as its own
-hill, so on a rare island, a longer ridge can hide its own summit. A steaming sketch also avoids a spot
-where summit 1's own hill covers its top by more than 8 m, so about one more cooled island in 1,000
-never stirs.
-- Proved: a summit counts as hidden just when a sample of the ground, over 350 m short of it, looks
-  higher. On the first two legs, none does for summit 1 from the spot that the puzzle chooses. A
-  cooled island only stirs if none does from its true spot.
-- Only tested: that the samples lie 12.5 m apart and miss little of a crest, and that 350 m tells
-  one hill from another as the valleys in the picture do. Also the 8 m limit, that a cooled
-  island does stir where summit 1 shows, and that a plume is drawn at summit 1 just when it should be.
+stirs. Nor does a sketch steam if summit 1's own hill covers its top by more than 8 m. That keeps about
+one more cooled island in 1,000 cool, though its summit 1 counts as seen. In practice or a reveal, the
+plume rises from behind any ground that hides summit 1.
+- Proved: on the first two islands, summit 1 isn't hidden from the spot that the puzzle chooses. A
+  cooled island only stirs if summit 1 isn't hidden from its true spot. A sliver is enough for both, so
+  the steam can still seem to rise from the peak in front (see Limits).
+- Only tested: the 8 m limit, that a cooled island does stir where summit 1 shows, and that a plume is
+  drawn at summit 1 just when it should be.
 
 **Until your second look, a cooled island shows no steam.** That look costs and lasts the same whether
 or not the island stirs, and steam changes no score or clue.
@@ -168,14 +178,13 @@ or not the island stirs, and steam changes no score or clue.
   every island on four voyages.
 
 **Each summit keeps its number throughout the reveal.**
-- Proved: summits are numbered once each, from the highest down, and from every spot, the list of
-  sightings has every summit with that same number. The chart and the view each ask for one badge
-  for every summit that they're given, and each badge asks for its own summit's number as its
-  figure. On the chart, a badge is put at its summit's place.
-- Only tested: what reaches the canvas, and where the view puts its badges. On islands of three,
-  five and six summits, at five points of a passage, the tests read each badge's figure by its
-  shape, along with its color and whether it's hollow. They know the figures of DejaVu Sans and of
-  Liberation Sans, so another system font may need its own in site/src/figures.tests.
+- Proved: summits are numbered once each, from the highest down, and each has that same number from
+  every spot. The chart and the view each call for one badge for every summit, with that summit's
+  number. The chart's badges are placed by their summits' places on the grid.
+- Only tested: what reaches the canvas, and at which pixel. On islands of three, five and six summits,
+  at five points of a passage, the tests read each badge's figure by its shape, along with its color
+  and whether it's hollow. They know the figures of DejaVu Sans and of Liberation Sans, so another
+  system font may need its own in site/src/figures.tests.
 
 **The glimpse, the score and the reveal all use one true spot.** The first look saves that spot with
 the voyage, so it holds even if a reload brings a newer page that would choose another.
@@ -198,7 +207,7 @@ the first screen. This rests on the tab's storage, and the page says so if a mov
 
 **The boat sails from the guess to the true spot.**
 - Proved: its course starts at one, ends at the other, takes the shorter way round, and stays 2.6 to
-  3.4 km from the middle. Every offshore node of the grid is under water.
+  3.4 km from the middle. Every offshore point of the grid is under water.
 - Only tested: that "offshore" begins 2.1 km out, that the page plays that course, and that the
   skyline follows the boat.
 
@@ -209,29 +218,27 @@ name a summit that shows in both views. For height, it's the one whose height ov
 changes by the greatest ratio, if that's 1.1 or more. For place, it's the one that has moved by the
 greatest angle, if that's 2° or more. A tie goes to the lower number. Failing all those, the summits
 "stand much the same". That allows for two that are nearly in line to trade places.
-- Proved: the clue is of the first kind that applies, by the limits in site/src/rules/clue.stet. The
-  summits that it names are in that order, hidden, farther apart, taller or farther left or right in
-  the two lists of sightings, just as it says. "Closer in" and "farther out" are true of the two
-  spots. A summit that's named for its place has moved at least as far as any that shows in both
-  views. "Much the same" is only said when no other clue applies, so never if such a summit has moved
-  2°.
-- Only tested: each clue's words, ties, which summits the other clues name when several would do, and
-  working out where a summit appears and how tall it looks. So are the remarks that go with a clue:
-  that the guess had the right side, that the island looks larger or smaller, and that the sailor was
-  nearer to a summit or farther from it. The tests are examples, and a separate, plain model for
-  about 7,000 pairs of spots.
+- Proved: the clue is of the first kind that applies, by the limits in site/src/rules/clue.stet. What
+  it says of a summit's order, hiding, gap, height or place is true of the two views as the game works
+  them out. "Closer in" and "farther out" are true of the two spots. The summit that's picked for its
+  place has moved at least as far as any that shows in both views. "Much the same" is only said when no
+  other clue applies, so never if such a summit has moved 2°.
+- Only tested: each clue's words, ties, and which summits the other clues name when several would do.
+  So are the remarks that go with a clue: that the guess had the right side, that the island looks
+  larger or smaller, and that the sailor was nearer to a summit or farther from it. The tests are
+  examples, and a separate, plain model for about 7,000 pairs of spots.
 
 **Water is left clear just where the view would bear out every note.** So true notes never hatch the
 true spot. Places that differ by under a billionth of a degree or a meter count as equal.
-- Proved: a note is true from a spot just when its rule says so, by the same places across the view
-  that the sightings have. The note that's named for a boat is the first that's false there, and none
-  is named only if all are true. Notes leave "little or no water" just when no spot at a whole degree
-  and a whole 100 m fits them all.
+- Proved: a note is true from a spot just when its rule under Notes says so, and it puts the summits
+  at the same places in the view as the clues do. A boat fits your notes just when all are true there.
+  If it doesn't, the note that's picked out is the first that's false. Notes leave "little or no water"
+  just when no spot at a whole degree and a whole 100 m fits them all.
 - Only tested: the hatching and the lines. The hatching is drawn from each note's exact shape, apart
   from the rule, and the tests compare both with a plain model of the view. Pixels within about 35 m
   of an edge are left out of that, though the edges in five examples are checked to a degree. Also
-  working out where a summit appears, the words of the messages and verdicts, the logbook's count,
-  and that the red line is the clue's.
+  which message the page shows, the words of the messages and verdicts, the logbook's count, and that
+  the red line is the clue's.
 
 **Until you anchor, notes give nothing away.** The rules that take a note and fit it to the boat are
 never handed the true spot. A note is saved with its two summits' places, so that the logbook can judge
@@ -252,8 +259,8 @@ it without raising its island again.
   voyage does changes an earlier guess. A miss of up to 150 m gets 100 points, each 25 m or part of
   it beyond that costs one, a second look costs 15, and no island scores under 0. The total is their
   sum. Neither a smaller miss nor fewer looks ever scores less.
-- Only tested: measuring the miss, the figures that the page shows, each glimpse's length, links and
-  reloads, and that placing the boat gives nothing away.
+- Only tested: the figures that the page shows, each glimpse's length, links and reloads, and that
+  placing the boat gives nothing away.
 
 ## Stet's parts
 
