@@ -7,7 +7,8 @@ import ./rules/notes { notes_on }
 import ./rules/shapes { spot_at }
 import ./rules/voyage { Voyage }
 import ./steps {
-  at_island, fit, heading, listed_notes, make_notes, place_boat, press_keys, resume, verdicts,
+  at_island, fit, follow_link, guess, heading, listed_notes, make_notes, place_boat, press_keys,
+  resume, verdicts,
 }
 
 with test_tabs
@@ -89,6 +90,21 @@ test "the clue's line is ruled in red, with or without notes" {
   expect red_lines(tab) == [(1, 2)]
   expect is_clear(tab, spot_at(215)) and is_clear(tab, spot_at(300)) == not has_note
   expect verdicts(tab).size == (if has_note { 1 } else { 0 })
+}
+
+test "a gap clue has no red line where that would lead away from the true spot" {
+  set_time_limit(2m)
+  (spot, points, ending, has_line) = each(
+    (spot_at(227, range: 3400), 83, ", so the sailor was nearer to the pair.", false),
+    (spot_at(213, range: 2600), 84, ", so the sailor was farther from the pair.", false),
+    (spot_at(210), 85, ". A gap closes as you near the line through them.", true),
+  )
+  tab = follow_link(1288)
+  guess(tab, spot)
+  expect heading(tab).ends_with("for {points} points")
+  expect tab.has_text(css(".lesson"), "in the sketch than from your guess{ending}")
+  summits = puzzle_for(1288, :first).island.summits
+  expect is_ruled(tab, summits[1], summits[2], is_red: true) == has_line
 }
 
 test "which summit is in front is judged from the true spot" {

@@ -70,6 +70,18 @@ test "with nothing plainer, the clue is the summit whose look changes most" {
     )
 }
 
+// The true spot is 2,056 m from the line through summits 2 and 3. These guesses are 2,614 m,
+// 1,537 m and 1,648 m from it.
+test "a gap clue only speaks of the line where that leads toward the true spot" {
+  gap = "in the sketch than from your guess"
+  expect lesson_at(1288, :first, spot_at(227, range: 3400)).1
+    == "Summits 2 and 3 are farther apart {gap}, so the sailor was nearer to the pair."
+  expect lesson_at(1288, :first, spot_at(213, range: 2600)).1
+    == "Summits 2 and 3 are closer together {gap}, so the sailor was farther from the pair."
+  expect lesson_at(1288, :first, spot_at(210)).1
+    == "Summits 2 and 3 are farther apart {gap}. A gap closes as you near the line through them."
+}
+
 test "summits that look alike from both spots still stand much the same" {
   expect lesson_at(17, :first, spot_at(40))
     == (
