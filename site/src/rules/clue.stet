@@ -1,8 +1,11 @@
 // What each clue means. The claims in lesson.stet hold the game to this, so its figures are written
 // out here, and it shares no helpers with the code that picks a clue.
+import vectors { vec2 }
 import ./island { Island }
 import ./sighting { Sighting, sightings_from }
+import ./terrain { Point }
 import ./voyage { Fix, points_for }
+import ./waters { Spot }
 
 // Each says how the sketch differs from the view at the guess, and names summits by their numbers.
 pub type Clue =
@@ -101,9 +104,11 @@ pub spec fn is_true(clue: Clue, views: Views) -> Bool {
     :farther_apart(a, b) => shows_in_both(views, a)
       and shows_in_both(views, b)
       and gap(sketch, a, b).abs() > gap(guess, a, b).abs()
+      and from_line(views, fix.answer, a, b) > from_line(views, fix.guess, a, b)
     :closer_together(a, b) => shows_in_both(views, a)
       and shows_in_both(views, b)
       and gap(sketch, a, b).abs() < gap(guess, a, b).abs()
+      and from_line(views, fix.answer, a, b) < from_line(views, fix.guess, a, b)
     :taller(n) => shows_in_both(views, n) and rise(sketch, n) > rise(guess, n)
     :lower(n) => shows_in_both(views, n) and rise(sketch, n) < rise(guess, n)
     :farther_left(n) => shows_in_both(views, n) and across(sketch, n) < across(guess, n)
@@ -152,6 +157,16 @@ spec fn gap(sightings: [Sighting], a: Int, b: Int) -> F64 {
 
 spec fn widening(views: Views, a: Int, b: Int) -> F64 {
   gap(views.sketch, a, b) - gap(views.guess, a, b).abs()
+}
+
+spec fn place(views: Views, number: Int) -> Point {
+  views.sketch.get(number - 1)?.summit.node.point() else vec2(0.0, 0.0)
+}
+
+// How many meters a spot is from the line through two summits.
+spec fn from_line(views: Views, spot: Spot, a: Int, b: Int) -> F64 {
+  along = place(views, b) - place(views, a)
+  (spot.point() - place(views, a)).cross(along).abs() / along.length()
 }
 
 // Whether one look is at least 1.1 times another, to nine places.

@@ -171,6 +171,22 @@ test "whatever a clue says is true of the two views" {
   expect untrue == []
 }
 
+// Mirrored spots are exactly as far from a line that runs east and west, which leads nowhere.
+test "a gap clue doesn't speak of a line that's as far from the guess as from the true spot" {
+  island = island_of([
+    Cone { x: -200.0, y: -300.0, height: 500.0 },
+    Cone { x: 900.0, y: -300.0, height: 450.0 },
+  ])
+
+  for aside in 20..=60 {
+    (east, west) = (spot_at(180 - aside), spot_at(180 + aside))
+    from_east = Fix { guess: east, answer: west, looks: 1 }
+    from_west = Fix { guess: west, answer: east, looks: 1 }
+    expect lesson_for(island, from_east).ends_with("so the sailor was farther from the pair.")
+    expect lesson_for(island, from_west).ends_with("so the sailor was nearer to the pair.")
+  }
+}
+
 test "a line is ruled just if the clue speaks of one, through the two summits that it names" {
   puzzle = puzzle_for(7, each(Leg.first, Leg.fifth))
   for degrees in 0..360 by 2 {

@@ -39,12 +39,8 @@ pub fn true_clues(island: Island, fix: Fix) -> List<Text> {
     clues += of_one_summit(i + 1, sketch[i], guess[i]) + of_its_place(i + 1, sketch[i], guess[i])
     for j in 0..sketch.size {
       if not [sketch[i], sketch[j], guess[i], guess[j]].all(look => look.shows) { continue }
-      clues += of_two_summits(
-        i + 1,
-        j + 1,
-        sketch[j].aside - sketch[i].aside,
-        guess[j].aside - guess[i].aside,
-      )
+      gaps = (sketch[j].aside - sketch[i].aside, guess[j].aside - guess[i].aside)
+      clues += of_two_summits(island.summits[i], island.summits[j], gaps, fix)
     }
   }
 
@@ -84,23 +80,42 @@ fn of_its_place(number: Int, sketch: Look, guess: Look) -> List<Text> {
   []
 }
 
-// Each gap is how many degrees summit b is to the right of summit a.
-fn of_two_summits(a: Int, b: Int, sketched_gap: F64, guessed_gap: F64) -> List<Text> {
+// Each gap is how many degrees summit b is to the right of summit a. A clue about a gap is given
+// whole, so that its advice is checked too.
+fn of_two_summits(a: Summit, b: Summit, gaps: (F64, F64), fix: Fix) -> List<Text> {
+  (sketched_gap, guessed_gap) = gaps
   var clues = List<Text>()
   if sketched_gap > slight and guessed_gap < -slight {
-    clues.push("In the sketch, summit {a} is left of {b}. From your guess it's on the right")
+    clues.push(
+      "In the sketch, summit {a.number} is left of {b.number}. From your guess it's on the right"
+    )
   }
 
   wider = sketched_gap.abs() - guessed_gap.abs()
-  if wider > slight {
-    clues.push("Summits {a} and {b} are farther apart in the sketch")
-  }
+  if wider.abs() <= slight { return clues }
 
-  if wider < -slight {
-    clues.push("Summits {a} and {b} are closer together in the sketch")
+  how = if wider > 0.0 { "farther apart" } else { "closer together" }
+  opening = "Summits {a.number} and {b.number} are {how} in the sketch than from your guess"
+  (sailor, player) = (offing(fix.answer, a, b), offing(fix.guess, a, b))
+  if (sailor.from_line - player.from_line) * wider > 1e-6 {
+    clues.push("{opening}. A gap closes as you near the line through them.")
+  } else if wider > 0.0 and sailor.from_pair < player.from_pair {
+    clues.push("{opening}, so the sailor was nearer to the pair.")
+  } else if wider < 0.0 and sailor.from_pair > player.from_pair {
+    clues.push("{opening}, so the sailor was farther from the pair.")
   }
 
   clues
+}
+
+// The meters from a spot to the line through two summits, and to the point midway between them.
+data Offing { from_line: F64, from_pair: F64 }
+
+fn offing(spot: Spot, a: Summit, b: Summit) -> Offing {
+  middle = a.node.point().mix(b.node.point(), 0.5)
+  along = (b.node.point() - middle).normalize_or_zero()
+  foot = middle + along * (spot.point() - middle).dot(along)
+  Offing { from_line: (spot.point() - foot).length(), from_pair: (spot.point() - middle).length() }
 }
 
 fn of_the_size(island: Island, fix: Fix) -> List<Text> {
