@@ -218,15 +218,22 @@ name a summit that shows in both views. For height, it's the one whose height ov
 changes by the greatest ratio, if that's 1.1 or more. For place, it's the one that has moved by the
 greatest angle, if that's 2° or more. A tie goes to the lower number. Failing all those, the summits
 "stand much the same". That allows for two that are nearly in line to trade places.
+
+A gap clue only speaks of the line through its summits, and rules it in red, where that leads the right
+way: "farther apart" with the true spot farther from the line than the guess, or "closer together" with
+it nearer. Otherwise, as in a tie, it says that the sailor was nearer to the pair or farther from it,
+which means the point midway between them.
 - Proved: the clue is of the first kind that applies, by the limits in site/src/rules/clue.stet. What
   it says of a summit's order, hiding, gap, height or place is true of the two views as the game works
   them out. "Closer in" and "farther out" are true of the two spots. The summit that's picked for its
   place has moved at least as far as any that shows in both views. "Much the same" is only said when no
-  other clue applies, so never if such a summit has moved 2°.
+  other clue applies, so never if such a summit has moved 2°. A gap clue speaks of the line just when
+  that leads the right way, by over a billionth of a meter.
 - Only tested: each clue's words, ties, and which summits the other clues name when several would do.
   So are the remarks that go with a clue: that the guess had the right side, that the island looks
-  larger or smaller, and that the sailor was nearer to a summit or farther from it. The tests are
-  examples, and a separate, plain model for about 7,000 pairs of spots.
+  larger or smaller, and that the sailor was nearer to a summit or a pair, or farther from it. For a
+  pair, that follows from no two summits standing 90° apart. The tests are examples, and a separate,
+  plain model for about 7,000 pairs of spots.
 
 **Water is left clear just where the view would bear out every note.** So true notes never hatch the
 true spot. Places that differ by under a billionth of a degree or a meter count as equal.

@@ -80,7 +80,7 @@ pub fn varied_fixes(number: VoyageNumber) -> List<Fix> {
 test "at 390 by 800, clues of every length fit under a result that counts a second look" {
   set_time_limit(3m)
   fixes = varied_fixes(7)
-  expect fixes.size == 7
+  expect fixes.size == 8
   for fix in fixes {
     var trip = at_island(7, :fifth)
     expect trip.look(fix.answer) and trip.look(fix.answer)

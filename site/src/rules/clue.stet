@@ -15,13 +15,16 @@ pub type Clue =
   | swapped(left: Int, right: Int)
   | hidden_in_sketch(number: Int)
   | hidden_from_guess(number: Int)
-  | farther_apart(left: Int, right: Int)
-  | closer_together(left: Int, right: Int)
+  | farther_apart(left: Int, right: Int, advice: Advice)
+  | closer_together(left: Int, right: Int, advice: Advice)
   | taller(number: Int)
   | lower(number: Int)
   | farther_left(number: Int)
   | farther_right(number: Int)
   | much_the_same
+
+// What a gap clue goes on to speak of: the line through its summits, or the distance to the pair.
+pub type Advice = line | distance
 
 // The summits as they're seen from the two ends of a fix, in order of their numbers.
 pub type Views {
@@ -52,7 +55,7 @@ spec fn Clue.topic(self) -> Topic {
     :closer_in | :farther_out => :size
     :swapped(_, _) => :order
     :hidden_in_sketch(_) | :hidden_from_guess(_) => :hiding
-    :farther_apart(_, _) | :closer_together(_, _) => :gap
+    :farther_apart(_, _, _) | :closer_together(_, _, _) => :gap
     :taller(_) | :lower(_) => :height
     :farther_left(_) | :farther_right(_) => :shift
     :much_the_same => :slopes
@@ -71,8 +74,12 @@ spec fn applies(clue: Clue, views: Views) -> Bool {
       are_paired(views, a, b) and gap(sketch, a, b) > 0.01 and gap(guess, a, b) < -0.01
     :hidden_in_sketch(n) => hides(sketch, n) and shows(guess, n)
     :hidden_from_guess(n) => shows(sketch, n) and hides(guess, n)
-    :farther_apart(a, b) => are_paired(views, a, b) and widening(views, a, b) >= 0.01
-    :closer_together(a, b) => are_paired(views, a, b) and widening(views, a, b) <= -0.01
+    :farther_apart(a, b, advice) => are_paired(views, a, b)
+      and widening(views, a, b) >= 0.01
+      and (advice == :line) == is_farther_off(views, fix.answer, fix.guess, a, b)
+    :closer_together(a, b, advice) => are_paired(views, a, b)
+      and widening(views, a, b) <= -0.01
+      and (advice == :line) == is_farther_off(views, fix.guess, fix.answer, a, b)
     :taller(n) => shows_in_both(views, n) and towers(rise(sketch, n), rise(guess, n))
     :lower(n) => shows_in_both(views, n) and towers(rise(guess, n), rise(sketch, n))
     :farther_left(n) => has_moved(views, n) and across(sketch, n) < across(guess, n)
@@ -101,14 +108,18 @@ pub spec fn is_true(clue: Clue, views: Views) -> Bool {
       and across(guess, a) > across(guess, b)
     :hidden_in_sketch(n) => hides(sketch, n) and shows(guess, n)
     :hidden_from_guess(n) => shows(sketch, n) and hides(guess, n)
-    :farther_apart(a, b) => shows_in_both(views, a)
+    :farther_apart(a, b, advice) => shows_in_both(views, a)
       and shows_in_both(views, b)
       and gap(sketch, a, b).abs() > gap(guess, a, b).abs()
-      and from_line(views, fix.answer, a, b) > from_line(views, fix.guess, a, b)
-    :closer_together(a, b) => shows_in_both(views, a)
+      and if advice == :line {
+        from_line(views, fix.answer, a, b) > from_line(views, fix.guess, a, b)
+      }
+    :closer_together(a, b, advice) => shows_in_both(views, a)
       and shows_in_both(views, b)
       and gap(sketch, a, b).abs() < gap(guess, a, b).abs()
-      and from_line(views, fix.answer, a, b) < from_line(views, fix.guess, a, b)
+      and if advice == :line {
+        from_line(views, fix.answer, a, b) < from_line(views, fix.guess, a, b)
+      }
     :taller(n) => shows_in_both(views, n) and rise(sketch, n) > rise(guess, n)
     :lower(n) => shows_in_both(views, n) and rise(sketch, n) < rise(guess, n)
     :farther_left(n) => shows_in_both(views, n) and across(sketch, n) < across(guess, n)
@@ -164,9 +175,14 @@ spec fn place(views: Views, number: Int) -> Point {
 }
 
 // How many meters a spot is from the line through two summits.
-spec fn from_line(views: Views, spot: Spot, a: Int, b: Int) -> F64 {
+pub spec fn from_line(views: Views, spot: Spot, a: Int, b: Int) -> F64 {
   along = place(views, b) - place(views, a)
   (spot.point() - place(views, a)).cross(along).abs() / along.length()
+}
+
+// Whether one spot is farther from that line than another is, by over a billionth of a meter.
+spec fn is_farther_off(views: Views, far: Spot, near: Spot, a: Int, b: Int) -> Bool {
+  from_line(views, far, a, b) - from_line(views, near, a, b) > 1e-9
 }
 
 // Whether one look is at least 1.1 times another, to nine places.
@@ -201,7 +217,7 @@ pub proof fn the_plainest_clue_is_true(clue: Clue, views: Views) {
       a_gap_has_the_right_sign(across(views.sketch, a), across(views.sketch, b))
       a_gap_has_the_right_sign(across(views.guess, a), across(views.guess, b))
     }
-    :farther_apart(a, b) | :closer_together(a, b) =>
+    :farther_apart(a, b, _) | :closer_together(a, b, _) =>
       a_widening_has_the_right_sign(gap(views.sketch, a, b), gap(views.guess, a, b))
     :much_the_same => {
       prove every n in 1..=views.sketch.size {

@@ -14,3 +14,9 @@ test "each cone becomes a summit of a likely height" {
   expect summits.size == cone_count
   expect summits.all(summit => 350 <= summit.height <= 1000)
 }
+
+// A gap clue's advice relies on this. From 2.6 km out, a circle of 1,800 m spans under 88°.
+test "summits keep near enough to the middle that no two ever stand 90° apart" {
+  set_time_limit(2m)
+  expect erupted(each(0..20), 6).summits.all(summit => summit.node.point().length() < 1800.0)
+}

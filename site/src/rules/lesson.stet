@@ -1,12 +1,13 @@
 // Picks one clue that tells the sketch from the view at a guess, for the player to use next time.
 import ./clue {
-  Clue, Views, the_plainest_clue_is_true, is_plainest, are_paired, is_search_for, is_true,
-  has_moved_most, shows_in_both,
+  Advice, Clue, Views, the_plainest_clue_is_true, is_plainest, are_paired, is_search_for, is_true,
+  from_line, has_moved_most, shows_in_both,
 }
 import ./island { Island, Summit }
 import ./sight { field_of_view }
 import ./sighting { Sighting }
 import ./voyage { Fix, bullseye }
+import ./waters { Spot }
 
 // A gap between summits, or a change in one, is too small to notice under this share of the view.
 const noticeable = 0.01
@@ -17,6 +18,9 @@ const plainly_taller = 1.1
 // A summit has plainly moved if its two places in the view are at least this many degrees apart.
 const plainly_moved = 2.0
 
+// Meters that differ by less than this are equal, so that a float's last digits can't break a tie.
+const hair = 1e-9
+
 // The numbers of two summits that show in both views, as they stand in the sketch.
 data Pair { left: Int, right: Int }
 
@@ -25,8 +29,10 @@ pub fn lesson_for(island: Island, fix: Fix) -> Text { words_for(clue_for(Views(i
 // The two summits, if the lesson speaks of the line through them.
 pub fn line_in_lesson(island: Island, fix: Fix) -> (Summit, Summit)? {
   match clue_for(Views(island, fix)) {
-    :swapped(left, right) | :farther_apart(left, right) | :closer_together(left, right) =>
-      (island.summits[left - 1], island.summits[right - 1])
+    :swapped(left, right)
+      | :farther_apart(left, right, :line)
+      | :closer_together(left, right, :line) =>
+        (island.summits[left - 1], island.summits[right - 1])
     else => none
   }
 }
@@ -112,11 +118,29 @@ fn gap_clue(views: Views) -> Clue? {
 
   changed = pairs_of(views).filter(it => it.widening(views).abs() >= noticeable)
   pair = try changed.max_by(it => it.widening(views).abs())
+  prove changed.has(pair) and are_paired(views, pair.left, pair.right)
+  prove pair.widening(views).abs() >= noticeable
+  (sailor, player) =
+    (pair.meters_to_line(views, views.fix.answer), pair.meters_to_line(views, views.fix.guess))
   if pair.widening(views) > 0.0 {
-    :farther_apart(pair.left, pair.right)
+    :farther_apart(pair.left, pair.right, advice_for(sailor, player))
   } else {
-    :closer_together(pair.left, pair.right)
+    :closer_together(pair.left, pair.right, advice_for(player, sailor))
   }
+}
+
+fn Pair.meters_to_line(self, views: Views, spot: Spot) -> F64 {
+  claim identical(result, from_line(views, spot, @left, @right))
+
+  start = views.sketch[@left - 1].summit.node.point()
+  along = views.sketch[@right - 1].summit.node.point() - start
+  (spot.point() - start).cross(along).abs() / along.length()
+}
+
+// Takes the meters to the line from the spot with the wider gap, and from the other. A gap of under
+// 90° can only be wider from farther off the line, or from nearer to the pair.
+fn advice_for(from_wider: F64, from_narrower: F64) -> Advice {
+  if from_wider - from_narrower > hair { :line } else { :distance }
 }
 
 // This keeps a float's last digits from breaking a tie, or putting an exact limit out of reach.
@@ -177,8 +201,10 @@ fn words_for(clue: Clue) -> Text {
       "In the sketch, nearer ground hides summit {number}. From your guess it can be seen."
     :hidden_from_guess(number) =>
       "Summit {number} can be seen in the sketch. From your guess, nearer ground hides it."
-    :farther_apart(left, right) => gap_words(left, right, "farther apart")
-    :closer_together(left, right) => gap_words(left, right, "closer together")
+    :farther_apart(left, right, advice) =>
+      gap_words(left, right, advice, "farther apart", "nearer to")
+    :closer_together(left, right, advice) =>
+      gap_words(left, right, advice, "closer together", "farther from")
     :taller(number) => height_words(number, "taller", "nearer to")
     :lower(number) => height_words(number, "lower", "farther from")
     :farther_left(number) => shift_words(number, "left")
@@ -192,9 +218,12 @@ fn size_words(how: Str, place: Str) -> Text {
   "You had the right side, but the island {how} in the sketch, so the sailor was {place}."
 }
 
-fn gap_words(left: Int, right: Int, how: Str) -> Text {
-  "Summits {left} and {right} are {how} in the sketch than from your guess. "
-    + "A gap closes as you near the line through them."
+fn gap_words(left: Int, right: Int, advice: Advice, how: Str, place: Str) -> Text {
+  opening = "Summits {left} and {right} are {how} in the sketch than from your guess"
+  match advice {
+    :line => "{opening}. A gap closes as you near the line through them."
+    :distance => "{opening}, so the sailor was {place} the pair."
+  }
 }
 
 fn height_words(number: Int, how: Str, place: Str) -> Text {

@@ -229,12 +229,18 @@ test "each clue has its own words, with its summits in the right places" {
     == "In the sketch, nearer ground hides summit 3. From your guess it can be seen."
   expect words_for(:hidden_from_guess(4))
     == "Summit 4 can be seen in the sketch. From your guess, nearer ground hides it."
-  expect words_for(:farther_apart(6, 1))
+  expect words_for(:farther_apart(6, 1, :line))
     == "Summits 6 and 1 are farther apart in the sketch than from your guess. "
       + "A gap closes as you near the line through them."
-  expect words_for(:closer_together(2, 3))
+  expect words_for(:closer_together(2, 3, :line))
     == "Summits 2 and 3 are closer together in the sketch than from your "
       + "guess. A gap closes as you near the line through them."
+  expect words_for(:farther_apart(6, 1, :distance))
+    == "Summits 6 and 1 are farther apart in the sketch than from your guess, "
+      + "so the sailor was nearer to the pair."
+  expect words_for(:closer_together(2, 3, :distance))
+    == "Summits 2 and 3 are closer together in the sketch than from your guess, "
+      + "so the sailor was farther from the pair."
   expect words_for(:taller(2))
     == "Summit 2 looks taller in the sketch than from your guess, so the sailor was nearer to it."
   expect words_for(:lower(5))
