@@ -9,7 +9,7 @@ one has only been tried in Chromium.
 
     stet run --watch                 # serves the page, and needs Node 22.15 or later
     stet prove --thorough            # proves the claims
-    stet test --thorough --scripts   # runs the tests, and needs Chromium
+    stet test --thorough --scripts   # runs the tests, and needs Chromium and Python 3.10
     stet release                     # writes the site to site/dist, which works in any folder
 
 ## Open question
@@ -205,6 +205,12 @@ the first screen. This rests on the tab's storage, and the page says so if a mov
   save over a later guess. A test's Back always loads the page afresh, so the tests change the save
   under an open page, and have it read that again. That a real Back has it do so was checked by hand.
 
+**A press that began before its button was on the screen never takes a look, drops anchor or leaves a
+reveal.** That holds however slow the page is, and for Enter on the chart too. A button isn't on the
+screen while a dialog is open over it. It counts as shown two frames after it's first drawn.
+- Only tested: each such button, by touch, mouse and keys, with presses dated before its first frame.
+  Also a double tap on "Next island" with the processor slowed.
+
 **The boat sails from the guess to the true spot.**
 - Proved: its course starts at one, ends at the other, takes the shorter way round, and stays 2.6 to
   3.4 km from the middle. Every offshore point of the grid is under water.
@@ -274,4 +280,5 @@ it without raising its island again.
 The page uses Stet's look, icons, dialog, toasts, tooltips, shortcuts and extra/data_table. It leaves
 out extra/zoomable, since a drag on the chart has to steer the boat, and the whole ring of water has
 to stay in sight. Notes use plain buttons, and not widgets/menus, whose boxes could cover the ring or a
-glimpse. A refused note isn't a toast, for the same reason.
+glimpse. A refused note isn't a toast, for the same reason. The question about leaving is an
+`AlertDialog`, since `dialog.confirm` doesn't tell when its button was pressed.

@@ -73,8 +73,5 @@ with open_browser() as browser:
     expect_all_ignored(tab, "New voyage", unseen)
     expect_all_ignored(tab, tab.run("document.querySelector('.logbook .link').ariaLabel"), unseen)
     bring_on(tab, "Leave the voyage", by="Close")
-    for way in WAYS:
-        unseen = bring_on(tab, "Leave", by="Leave the voyage")
-        expect_ignored(tab, "Leave", way, unseen, unseen + 0.3)
-    bring_on(tab, "Leave", by="Leave the voyage")
+    expect_all_ignored(tab, "Leave", bring_on(tab, "Leave", by="Leave the voyage"))
     bring_on(tab, "Random voyage", by="Leave")

@@ -11,6 +11,7 @@ import ./help { Help }
 import ./lookout { Lookout }
 import ./notebook { Notebook }
 import ./orders { Orders }
+import ./presses { WaryButton }
 import ./rules/itinerary { leg_count }
 
 const config = site.Config { base: "./" }
@@ -30,21 +31,41 @@ view Page() {
     <ChartTable/>
     <Orders/>
     if game.can_note { <Notebook/> }
-    <dialog.ConfirmDialog/>
     <toasts.ToastList/>
     <tooltips.Tooltips/>
   </main>
 }
 
-fn ask_to_leave() {
-  detail = "You'll go back to the practice island, and this score won't be kept."
-  if await dialog.confirm("Leave this voyage?", detail: detail, accept: "Leave", decline: "Stay") {
-    bookmark.abandon_voyage()
-  }
+// This isn't dialog.confirm, whose buttons can't be wary.
+view QuestionOfLeaving(on.close) {
+  <dialog.AlertDialog
+    class="confirm"
+    aria-labelledby="question"
+    aria-describedby="question-detail"
+    on.close={on.close()}
+  >
+    <h2 id="question">"Leave this voyage?"</h2>
+    <p id="question-detail">
+      "You'll go back to the practice island, and this score won't be kept."
+    </p>
+    <div class="confirm-buttons">
+      <button autofocus on.click={on.close()}>"Stay"</button>
+      <WaryButton
+        class="primary"
+        on.press={
+          bookmark.abandon_voyage()
+          on.close()
+        }
+      >
+        "Leave"
+      </WaryButton>
+    </div>
+  </dialog.AlertDialog>
 }
 
 view Masthead() {
   var shows_help = false
+  var asks_to_leave = false
 
   <header>
     <h1>"Where Was This Sketched"</h1>
@@ -57,7 +78,7 @@ view Masthead() {
         class="ghost icon"
         aria-label="Leave the voyage"
         data-tip="Leave the voyage"
-        on.click={await ask_to_leave()}
+        on.click={@asks_to_leave = true}
       >
         <Icon name={icons.log_out}/>
       </button>
@@ -72,4 +93,5 @@ view Masthead() {
     </button>
   </header>
   if @shows_help { <Help on.close={@shows_help = false}/> }
+  if @asks_to_leave { <QuestionOfLeaving on.close={@asks_to_leave = false}/> }
 }

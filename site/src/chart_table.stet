@@ -6,6 +6,7 @@ import ./drawing/chart { Tracing, draw_chart, point_at }
 import ./drawing/chart_marks
 import ./drawing/sheet { Sheet, keep_drawn }
 import ./game
+import ./presses
 import ./rules/lesson { line_in_lesson }
 import ./rules/waters { Spot }
 
@@ -31,8 +32,9 @@ pub action take_the_helm() {
   await sleep(double_press)
 }
 
-fn obey(order: Order, is_held: Bool) {
-  if order == :anchor and (is_held or take_the_helm.running) { return }
+fn obey(order: Order, press: KeyEvent) {
+  is_slip = press.repeat or take_the_helm.running or not presses.were_shown_at(press.time_stamp)
+  if order == :anchor and is_slip { return }
   take_the_helm.stop()
   match order {
     :clockwise => game.nudge(clockwise: 25)
@@ -115,7 +117,7 @@ view Chart() {
     role="application"
     aria-label="Survey chart. The arrow keys move the boat."
     tabindex="0"
-    on.keydown={if @listener.press(event, helm_keys) is some(order) { obey(order, event.repeat) }}
+    on.keydown={if @listener.press(event, helm_keys) is some(order) { obey(order, event) }}
     on.pointerdown={
       if event.button != 0 { return }
       @held_by = event.id

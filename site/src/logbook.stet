@@ -6,6 +6,7 @@ import widgets/dialog
 import widgets/toasts
 import ./bookmark
 import ./game
+import ./presses { WaryButton }
 import ./rules/itinerary { Leg, island_name, leg_count }
 import ./rules/voyage { Voyage, full_points }
 
@@ -64,16 +65,16 @@ pub view Logbook(trip: Voyage, on.close) {
     <data_table.Table table={@table} label="Islands" cards={false}>
       view cell(entry, field) {
         if field == "island" {
-          <button
+          <WaryButton
             class="link"
             aria-label="Revisit {entry.island}"
-            on.click={
+            on.press={
               game.revisit(entry.leg)
               on.close()
             }
           >
             {entry.island}
-          </button>
+          </WaryButton>
         } else {
           "{@table.cell_text(entry, field)}"
         }
@@ -85,9 +86,9 @@ pub view Logbook(trip: Voyage, on.close) {
     }
     <p class="muted">"Choose an island to sail its passage again."</p>
     <div class="row">
-      <button class="primary" on.click={bookmark.set_sail_anywhere()}>
+      <WaryButton class="primary" on.press={bookmark.set_sail_anywhere()}>
         <Icon name={icons.dices}/>"New voyage"
-      </button>
+      </WaryButton>
       <button on.click={await copy_challenge(trip)}>
         <Icon name={icons.link}/>"Challenge a friend"
       </button>

@@ -4,6 +4,7 @@ import locale
 import ./bookmark
 import ./chart_table
 import ./game
+import ./presses { WaryButton }
 import ./reveal { Reveal }
 import ./rules/itinerary { VoyageNumber, island_name }
 import ./rules/voyage { most_looks, second_look_cost }
@@ -73,9 +74,9 @@ view Approach() {
     }
   </p>
   <div class="row">
-    <button class="primary" on.click={look()}>
+    <WaryButton class="primary" on.press={look()}>
       <Icon name={icons.eye}/>"Take a look"
-    </button>
+    </WaryButton>
   </div>
 }
 
@@ -95,11 +96,11 @@ view Guess() {
     }
   </p>
   <div class="row">
-    <button class="primary" disabled={game.boat is none} on.click={game.drop_anchor()}>
+    <WaryButton class="primary" disabled={game.boat is none} on.press={game.drop_anchor()}>
       <Icon name={icons.anchor}/>"Drop anchor"
-    </button>
-    <button disabled={not @can_look} on.click={look()}>
+    </WaryButton>
+    <WaryButton disabled={not @can_look} on.press={look()}>
       <Icon name={icons.eye}/>"Look again (−{second_look_cost} points)"
-    </button>
+    </WaryButton>
   </div>
 }

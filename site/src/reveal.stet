@@ -3,6 +3,7 @@ import browser
 import icons { Icon }
 import ./game
 import ./logbook { Logbook }
+import ./presses { WaryButton }
 import ./rules/lesson { lesson_for }
 import ./rules/skyline { likeness, skyline_from }
 import ./rules/voyage { Fix, bullseye, most_looks, second_look_cost }
@@ -79,13 +80,13 @@ view WayOn() {
 
   trip = game.trip else return
 
-  <button class="primary" on.click={go_on()}>
+  <WaryButton class="primary" on.press={go_on()}>
     if trip.is_over() {
       <Icon name={icons.book_open}/>"Open the logbook"
     } else {
       "Next island"<Icon name={icons.arrow_right}/>
     }
-  </button>
+  </WaryButton>
   if @is_logbook_open {
     <Logbook trip={trip} on.close={@is_logbook_open = false}/>
   }
