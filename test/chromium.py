@@ -80,13 +80,15 @@ class Browser:
 class Tab:
     """Opens a voyage at an island that hasn't been looked at, or at the first screen."""
 
-    def __init__(self, browser, voyage, island=None, size=(1280, 720), has_touch=False):
+    def __init__(self, browser, voyage, island=None, size=(1280, 720), has_touch=False, is_still=False):
         self.browser = browser
         self.target = browser.call("Target.createTarget", url="about:blank")["targetId"]
         self.session = browser.call("Target.attachToTarget", targetId=self.target, flatten=True)["sessionId"]
         self.call("Emulation.setDeviceMetricsOverride",
                   width=size[0], height=size[1], deviceScaleFactor=1, mobile=has_touch)
         self.call("Emulation.setTouchEmulationEnabled", enabled=has_touch)
+        if is_still:
+            self.call("Emulation.setEmulatedMedia", features=[{"name": "prefers-reduced-motion", "value": "reduce"}])
         self.visit("icon.svg")
         if island:
             spot = {"bearing": 0, "range": 3000}

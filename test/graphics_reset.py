@@ -1,0 +1,54 @@
+#!/usr/bin/env -S python3 -B
+"""After the browser resets its graphics, the chart and the view come back by themselves."""
+import time
+from chromium import Tab, open_browser
+
+ACCELERATED = [
+    "--use-angle=swiftshader", "--enable-unsafe-swiftshader", "--ignore-gpu-blocklist",
+    "--enable-gpu-rasterization", "--disable-gpu-process-crash-limit",
+]
+
+# Reading a canvas itself could stop it from being accelerated, so this reads a copy.
+PIXELS = """Object.fromEntries([...document.querySelectorAll('canvas')].map(canvas => {
+  const pen = new OffscreenCanvas(48, 48).getContext('2d', {willReadFrequently: true})
+  pen.drawImage(canvas, 0, 0, 48, 48)
+  return [canvas.id, [...pen.getImageData(0, 0, 48, 48).data]]
+}))"""
+
+
+def reset_graphics(tab):
+    tab.run("window.restored = 0; addEventListener('contextrestored', () => restored++, true)")
+    tab.browser.call("Browser.crashGpuProcess")
+    tab.wait_until("restored && [...document.querySelectorAll('canvas')].every(it => !it.getContext('2d').isContextLost())")
+    tab.wait_for_frames()
+
+
+def expect_to_come_back(tab, stage, painted):
+    tab.wait_for_frames()
+    before = tab.run(PIXELS)
+    assert {name for name, pixels in before.items() if any(pixels)} == painted, stage
+    reset_graphics(tab)
+    after = tab.run(PIXELS)
+    changed = [name for name in before if before[name] != after[name]]
+    assert not changed, f"{stage}, these canvases didn't come back: {changed}"
+
+
+def place_boat(tab):
+    tab.run("document.querySelector('#chart').focus()")
+    tab.key("ArrowLeft")
+
+
+with open_browser(*ACCELERATED) as browser:
+    tab = Tab(browser, 42, island=1, is_still=True)
+    tab.middle_of("Take a look")
+    expect_to_come_back(tab, "before the first look", {"sky", "rings"})
+    assert tab.text("figcaption") == "Fog hides the island"
+
+    tab.press("Take a look")
+    for key in "2l1":
+        tab.key(key)
+    place_boat(tab)
+    tab.press("Drop anchor")
+    tab.wait_until("document.querySelector('.passage input').value == 1000")
+    expect_to_come_back(tab, "in the reveal", {"sky", "land", "notes", "rings", "marks"})
+    assert tab.text(".tally") == "Island 1 of 5 · 85 points" and tab.text(".verdicts") == "2 left of 1: true"
