@@ -1,12 +1,16 @@
 #!/usr/bin/env -S python3 -B
-"""After the browser resets its graphics, the chart and the view come back by themselves."""
-import time
+"""After the browser resets its graphics, the chart and the view come back by themselves.
+
+At each stage, every canvas on the page has to end up as it was. The sky is kept still for that.
+"""
 from chromium import Tab, open_browser
 
 ACCELERATED = [
     "--use-angle=swiftshader", "--enable-unsafe-swiftshader", "--ignore-gpu-blocklist",
     "--enable-gpu-rasterization", "--disable-gpu-process-crash-limit",
 ]
+
+ALL = {"sky", "land", "notes", "rings", "marks"}
 
 # Reading a canvas itself could stop it from being accelerated, so this reads a copy.
 PIXELS = """Object.fromEntries([...document.querySelectorAll('canvas')].map(canvas => {
@@ -33,22 +37,25 @@ def expect_to_come_back(tab, stage, painted):
     assert not changed, f"{stage}, these canvases didn't come back: {changed}"
 
 
-def place_boat(tab):
-    tab.run("document.querySelector('#chart').focus()")
-    tab.key("ArrowLeft")
-
-
 with open_browser(*ACCELERATED) as browser:
-    tab = Tab(browser, 42, island=1, is_still=True)
-    tab.middle_of("Take a look")
+    tab = Tab(browser, 42, is_still=True)
+    tab.middle_of("Sail voyage 42")
+    expect_to_come_back(tab, "in practice", ALL)
+
+    tab.press("Sail voyage 42")
     expect_to_come_back(tab, "before the first look", {"sky", "rings"})
     assert tab.text("figcaption") == "Fog hides the island"
 
     tab.press("Take a look")
-    for key in "2l1":
+    tab.wait_until("document.querySelector('#land').style.opacity == 1")
+    expect_to_come_back(tab, "in a glimpse", ALL - {"notes"})
+
+    for key in ["2", "l", "1", "ArrowLeft"]:
         tab.key(key)
-    place_boat(tab)
+    tab.wait_until("!document.querySelector('[role=timer]')")
+    expect_to_come_back(tab, "with a note and a boat", {"sky", "rings", "marks"})
+
     tab.press("Drop anchor")
     tab.wait_until("document.querySelector('.passage input').value == 1000")
-    expect_to_come_back(tab, "in the reveal", {"sky", "land", "notes", "rings", "marks"})
+    expect_to_come_back(tab, "in the reveal", ALL)
     assert tab.text(".tally") == "Island 1 of 5 · 85 points" and tab.text(".verdicts") == "2 left of 1: true"
