@@ -211,6 +211,9 @@ screen while a dialog is open over it. It counts as shown two frames after it's 
 - Only tested: each such button, by touch, mouse and keys, with presses dated before its first frame.
   Also a double tap on "Next island" with the processor slowed.
 
+**After the browser resets its graphics, the chart and the view come back by themselves.**
+- Only tested: at each stage, every canvas is as it was after Chromium's graphics process is crashed.
+
 **The boat sails from the guess to the true spot.**
 - Proved: its course starts at one, ends at the other, takes the shorter way round, and stays 2.6 to
   3.4 km from the middle. Every offshore point of the grid is under water.

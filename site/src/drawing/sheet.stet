@@ -17,15 +17,19 @@ pub fn device_width(canvas: HTMLCanvasElement) -> Int {
   (F64(canvas.client_width) * window.device_pixel_ratio).round().to_int_clamped(1, 4096)
 }
 
-// Draws the canvas afresh whenever its size or its `subject` changes.
+// How often the browser has given a canvas back blank, after resetting its graphics.
+var resets = 0
+
+// Draws the canvas afresh whenever its size or its `subject` changes, and after a reset.
 pub fn keep_drawn<T: Equal + Owned>(
   canvas: HTMLCanvasElement,
   subject: fn() -> T,
   draw: fn(Sheet),
 ) {
-  var drawn: (T, Int)? = none
+  canvas.on_contextrestored(_ => @resets += 1)
+  var drawn: (T, Int, Int)? = none
   loop {
-    wanted = some((subject(), device_width(canvas)))
+    wanted = some((subject(), device_width(canvas), @resets))
     if drawn != wanted { draw(Sheet.blank(canvas)) }
     drawn = wanted
     _ = await Window.next_frame()
