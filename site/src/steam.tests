@@ -203,6 +203,29 @@ test "where the sketch hides summit 1, no steam marks the peak in front, and the
   expect plume_angle(tab, 16, :third, spot_at(170)) is none
 }
 
+// On both islands, summit 1's own hill covers its very top.
+test "an island stirs where the reveal lists summit 1 as seen, and steams after a reload" {
+  set_time_limit(3m)
+  (number, leg, spot) = each(
+    (u32(20270216), Leg.fifth, spot_at(145, range: 2700)),
+    (u32(820), Leg.fourth, spot_at(260)),
+  )
+  tab = resume(at_island(number, leg))
+  tab.click("Take a look")
+  wait(1s)
+  expect caption(tab)[0] == "What the sailor saw" and shows_land(tab) and is_cool(tab, number, leg)
+  wait(1s * leg.glimpse_seconds)
+  tab.click(look_again)
+  wait(1s)
+  expect caption(tab)[0] == "Steam marks summit 1" and steams_from_summit_1(tab, number, leg, spot)
+
+  anchor_at(tab, spot)
+  expect heading(tab) == "Spot on! 0 m off, for 85 points with −15 for looking again"
+  expect caption(tab)[1].cut('(').0.contains("1") and steams_from_summit_1(tab, number, leg, spot)
+  reload(tab)
+  expect steams_from_summit_1(tab, number, leg, spot)
+}
+
 test "the words before the first look don't tell whether the sketch hides summit 1" {
   words =
     [u32(42), u32(16)].map(number => resume(at_island(number, :third)).texts(css(".orders p")))

@@ -22,10 +22,11 @@ test "an island whose sketch hides summit 1 stays cool" {
   expect stirrings(u32(number), leg) == [false, false, false]
 }
 
-test "an island stays cool if summit 1's own hill covers its top by more than 8 m" {
-  puzzle = puzzle_for(820, :fourth)
+test "an island stirs even if summit 1's own hill covers its top by more than 8 m" {
+  (number, leg) = each((u32(820), Leg.fourth), (u32(20270216), Leg.fifth))
+  puzzle = puzzle_for(number, leg)
   expect not sightings_from(puzzle.island, puzzle.answer)[0].is_hidden()
-  expect not stirs(:fourth, 2, puzzle.island, puzzle.answer)
+  expect stirrings(number, leg) == [false, false, true]
 }
 
 test "it's the spot that keeps an island cool, and the same one would stir for another" {
