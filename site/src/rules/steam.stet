@@ -1,15 +1,19 @@
 // When a cooled island steams again.
 import ./island { Island }
 import ./itinerary { Leg }
-import ./sighting { is_covered, shows_vent }
+import ./sighting { is_covered, shows_vent, sightings_from }
 import ./voyage { Looks, most_looks }
 import ./waters { Spot }
 
 // A cooled island stirs for its second look. Its spot wasn't chosen to show summit 1, though, and
 // if that's hidden, a plume would seem to rise from the peak in front. So then it stays cool.
 pub fn stirs(leg: Leg, looks: Looks, island: Island, true_spot: Spot) -> Bool {
-  claim result
-    == (leg is :third | :fourth | :fifth and looks == 2 and shows_vent(island, true_spot))
+  // The reveal lists a summit as seen by these same sightings.
+  spec is_seen = any seen in sightings_from(island, true_spot) {
+    seen.summit.number == 1 and not seen.is_hidden()
+  }
+
+  claim result == (leg is :third | :fourth | :fifth and looks == 2 and is_seen)
 
   // Nobody pays for steam that stands on a hill in front of summit 1.
   claim if result {
