@@ -12,17 +12,13 @@ one has only been tried in Chromium.
     stet test --thorough --scripts   # runs the tests, and needs Chromium and Python 3.10
     stet release                     # writes the site to site/dist, which works in any folder
 
-## Open question
-
-**What should a second look give where the sketch hides summit 1?** That's about one cooled island in
-seven, such as voyage 16's third. Steam there would seem to rise from the peak in front, and the spot
-can't move, since links are shared. So for now such an island doesn't stir, and the look still costs
-15 points. The player is warned of that, and the lack of steam tells them that summit 1's top is hidden.
-
 ## Limits
 
 - **No puzzle's island or spot may change,** since people share links to them. An island isn't saved,
   and is raised again from the voyage's number.
+- **Where another hill hides summit 1, a second look has no steam.** It has the usual caption, and still
+  costs 15 points. That's about one cooled island in seven, such as voyage 16's third. Steam there would
+  seem to rise from the peak in front, and the spot can't move.
 - **Any part of a steaming summit is enough.** On voyage 59's second island, summit 1 clears the hill
   in front by under a meter, so the steam seems to be summit 3's. About one steaming sketch in 125
   clears by under 10 m, which is a pixel or so. That little is enough for a cooled island to stir, too.
@@ -59,8 +55,8 @@ and each starts cool, whatever you did on the one before.
   marks summit 1". Every other glimpse's is "What the sailor saw".
 - An island that has stirred goes on steaming in its reveal, after a reload and from the logbook too.
   That follows from the looks and the spot that are saved, so it holds for older saves.
-- It stays cool, in its reveal too, if you anchor after one look, or if its sketch hides summit 1's top.
-  The words before the first look are the same either way, so they give nothing away.
+- It stays cool, in its reveal too, if you anchor after one look, or if summit 1 counts as hidden from
+  the true spot. The words before the first look are the same either way, so they give nothing away.
 
 ### Notes
 
@@ -155,15 +151,14 @@ hide its own summit.
 - Only tested: that the samples lie 12.5 m apart and miss little of a crest, and that 350 m tells
   one hill from another as the valleys in the picture do.
 
-**If an island steams, summit 1 can be seen in its sketch.** A cooled island may hide it, and then never
-stirs. Nor does a sketch steam if summit 1's own hill covers its top by more than 8 m. That keeps about
-one more cooled island in 1,000 cool, though its summit 1 counts as seen. In practice or a reveal, the
-plume rises from behind any ground that hides summit 1.
-- Proved: on the first two islands, summit 1 isn't hidden from the spot that the puzzle chooses. A
-  cooled island only stirs if summit 1 isn't hidden from its true spot. A sliver is enough for both, so
-  the steam can still seem to rise from the peak in front (see Limits).
-- Only tested: the 8 m limit, that a cooled island does stir where summit 1 shows, and that a plume is
-  drawn at summit 1 just when it should be.
+**If an island steams, summit 1 can be seen in its sketch.** A second look at a cooled island has steam
+just when the reveal would count summit 1 as seen from the true spot. The first two islands also choose
+a spot from which summit 1's own hill covers its top by at most 8 m. In practice or a reveal, the plume
+rises from behind any ground that hides summit 1.
+- Proved: on the first two islands, summit 1 isn't hidden from the spot that the puzzle chooses. With
+  two looks, a cooled island stirs just when summit 1 isn't hidden from its true spot. A sliver is enough
+  for both, so the steam can still seem to rise from the peak in front (see Limits).
+- Only tested: the 8 m limit, and that a plume is drawn at summit 1 just when it should be.
 
 **Until your second look, a cooled island shows no steam.** That look costs and lasts the same whether
 or not the island stirs, and steam changes no score or clue.

@@ -8,8 +8,8 @@ import ./waters { Spot }
 // the very top, but the hill is in plain view.
 const own_hill = 350.0
 
-// A plume starts at the very top, so in a sketch, even its own hill may only cover that by this
-// many meters. Shared links depend on this limit.
+// A plume starts at the very top, so a steaming puzzle only chooses a spot from which even its own
+// hill covers that by at most this many meters. Shared links depend on this limit.
 const deepest_vent = 8.0
 
 // `blocked_at` is the distance to the crest that hides the summit, if one does.
@@ -50,7 +50,7 @@ pub fn sightings_from(island: Island, spot: Spot) -> List<Sighting> {
   island.summits.map(summit => sight_of(island.terrain, spot, summit))
 }
 
-// Whether a plume from the highest summit would be seen to rise from it.
+// Whether a steaming puzzle may choose this spot, since its plume would be seen from the very top.
 pub fn shows_vent(island: Island, spot: Spot) -> Bool {
   summit = island.summits.first() else return false
   if sight_of(island.terrain, spot, summit).is_hidden() { return false }

@@ -1,7 +1,7 @@
 // When a cooled island steams again.
 import ./island { Island }
 import ./itinerary { Leg }
-import ./sighting { is_covered, shows_vent, sightings_from }
+import ./sighting { is_covered, sightings_from }
 import ./voyage { Looks, most_looks }
 import ./waters { Spot }
 
@@ -22,5 +22,7 @@ pub fn stirs(leg: Leg, looks: Looks, island: Island, true_spot: Spot) -> Bool {
     }
   }
 
-  not leg.steams and looks == most_looks and shows_vent(island, true_spot)
+  if leg.steams or looks != most_looks { return false }
+  highest = sightings_from(island, true_spot).first() else return false
+  not highest.is_hidden()
 }
