@@ -1,0 +1,56 @@
+// Reading a reveal to its end by "More to read".
+import test_tabs { BrowserTab, css }
+import ./rules/itinerary { Leg }
+import ./rules/shapes { spot_at }
+import ./steps { at_island, make_notes, place_boat, resume, wait_for_frame }
+
+with test_tabs
+
+const last_words = ".verdicts li, .passage, .likeness"
+
+const four_notes = ["2 left of 1", "1 left of 4", "3 left of 1", "2 left of 3"]
+
+// For each of the parts, whether all of it is on the screen and clear of the view and the buttons.
+fn in_sight(tab: BrowserTab, height: Int, parts: Str) -> List<Bool> {
+  covers = tab.bounding_boxes(css(".lookout, .orders > .row"))
+  tab.bounding_boxes(css(parts)).map(box => {
+    0.0 <= box.y <= F64(height) - box.height and not covers.any(cover => cover.overlaps(box))
+  })
+}
+
+fn read_on(tab: BrowserTab) {
+  tab.tap("More to read")
+  wait_for_frame()
+}
+
+// Each press has to bring the first unread part into sight, and the button stays until the last.
+fn expect_to_read_all(tab: BrowserTab, height: Int, parts: Str) {
+  var is_read = in_sight(tab, height, parts)
+  while is_read.find(false) is some(first_unread) {
+    expect tab.is_visible("More to read")
+    read_on(tab)
+    shown = in_sight(tab, height, parts)
+    expect shown[first_unread]
+    is_read = List.filled_by(shown.size, i => is_read[i] or shown[i])
+  }
+
+  expect not tab.is_visible("More to read")
+}
+
+test "on a short sideways phone, one press shows the clue, and more show the verdicts and the rest" {
+  set_time_limit(5m)
+  (width, height) = each((780, 280), (844, 290), (740, 304))
+  (number, leg, note_count) = each((u32(42), Leg.first, 1), (u32(7), Leg.fifth, 4))
+  tab = resume(at_island(number, leg), has_touch: true)
+  tab.resize(width, height)
+  tab.tap("Take a look")
+  make_notes(tab, four_notes[..note_count])
+  place_boat(tab, spot_at(100))
+  tab.tap("Drop anchor")
+  wait_for_frame()
+  expect tab.count(css(".verdicts li")) == note_count
+  expect in_sight(tab, height, ".lesson") == [false]
+  read_on(tab)
+  expect in_sight(tab, height, ".lesson") == [true]
+  expect_to_read_all(tab, height, last_words)
+}
