@@ -1,6 +1,8 @@
 // Reading a reveal to its end by "More to read".
+import random
 import test_tabs { BrowserTab, css }
-import ./rules/itinerary { Leg }
+import ./rules/itinerary { Leg, puzzle_for }
+import ./rules/notes { notes_on }
 import ./rules/shapes { spot_at }
 import ./steps { at_island, make_notes, place_boat, resume, wait_for_frame }
 
@@ -53,4 +55,32 @@ test "on a short sideways phone, one press shows the clue, and more show the ver
   read_on(tab)
   expect in_sight(tab, height, ".lesson") == [true]
   expect_to_read_all(tab, height, last_words)
+}
+
+test "on any small screen, all of a reveal can be read in order, wherever the page was scrolled to" {
+  set_time_limit(5m)
+  note_count = each(0, 1, 4)
+  var rng = random.new(note_count)
+  for round in 0..6 {
+    var trip = at_island(7, :fifth)
+    puzzle = puzzle_for(7, :fifth)
+    for _ in 0..=round % 2 { expect trip.look(puzzle.answer) }
+    trip.set_notes(notes_on(puzzle.island, four_notes[..note_count]))
+    tab = resume(trip, has_touch: true)
+
+    // The first is upright. The rest are sideways, and go from very short to ordinary.
+    (width, height) = if round == 0 {
+      (320 + rng.below(100), 400 + rng.below(300))
+    } else {
+      (540 + rng.below(450), 160 + 35 * round + rng.below(35))
+    }
+
+    tab.resize(width, height)
+    place_boat(tab, spot_at(rng.below(360)))
+    tab.scroll_by(css(".orders > .row"), 0.0, if round % 2 == 0 { -2000.0 } else { 2000.0 })
+    tab.tap("Drop anchor")
+    wait_for_frame()
+    expect_to_read_all(tab, height, "#result, .lesson, {last_words}")
+    tab.close()
+  }
 }
