@@ -94,15 +94,17 @@ neither the slider nor the clue.
 
 On a narrow screen, the chart shrinks in a reveal to make room for the result and the whole clue. At
 390 by 800, those are in sight with the view, the chart and the buttons. While any of a reveal's words
-are under the buttons or below them, a "More to read" button shows, and scrolls to them.
+are under the buttons or below them, a "More to read" button shows. Each press brings the first unread
+words into sight, and skips none.
 
 On a phone held sideways (577 to 992 pixels wide, and up to 480 high), the chart, the summits' heights
 and the buttons stay at the right. The view and the words are at the left, and scroll if they have to.
 At 844 by 390 and 667 by 375, the view, the chart, the heights and the buttons are in sight at every
 stage. At 844 by 390, so are a reveal's result and its whole clue, and the view is at least 300 pixels
 wide. "More to read" shows while any of a reveal's words are below the screen. If there are verdicts,
-the words scroll under the view, which is a little smaller on a screen under 736 pixels wide. These
-layouts are only tested, in Chromium and with one font.
+the words scroll under the view, which is a little smaller on a screen under 736 pixels wide. On one
+that's under 272 pixels high, the view scrolls with them. These layouts are only tested, in Chromium and
+with one font.
 
 ### The view
 

@@ -145,7 +145,7 @@ main .row > button:not(.primary, .ghost), .notebook button {
 
 .mistaken { color: var(--sketch) }
 .passage { display: flex; align-items: center; gap: 0.7rem; font-size: 0.9rem; white-space: nowrap }
-.passage input { flex: 1; min-width: 0 }
+.passage input { flex: 1; width: 0 }
 .likeness { margin: 0; color: var(--faint-ink); font-size: 0.9rem; font-variant-numeric: tabular-nums }
 .red-ink { color: var(--sketch); text-decoration: underline dashed; text-underline-offset: 0.25em }
 
@@ -331,15 +331,16 @@ dialog h2 { font-size: 1.5rem; outline: none }
   .lookout .layers { max-width: max(80svh, 19rem); margin-inline: auto }
   .lookout figcaption { margin-top: 0.55rem; font-size: 0.8rem; line-height: 1.15 }
 
-  /* With verdicts, the words may outgrow the screen, so they scroll under the view. */
+  /* With verdicts, the words may outgrow the screen, so they scroll under the view. On a very short
+     screen that would leave them no room, so the view scrolls too. */
   main:has(.verdicts) .lookout {
-    position: sticky;
     top: 0;
     z-index: 1;
     margin-top: 0;
     padding-top: 0.4rem;
     background: var(--paper);
 
+    @media (min-height: 17rem) { position: sticky }
     @media (width < 46rem) { .layers { max-width: 15rem } }
   }
 

@@ -4,7 +4,7 @@ import test_tabs { BrowserTab, css }
 import ./rules/itinerary { Leg, puzzle_for }
 import ./rules/notes { notes_on }
 import ./rules/shapes { spot_at }
-import ./steps { at_island, make_notes, place_boat, resume, wait_for_frame }
+import ./steps { at_island, guess, make_notes, place_boat, press_keys, resume, wait_for_frame }
 
 with test_tabs
 
@@ -83,4 +83,26 @@ test "on any small screen, all of a reveal can be read in order, wherever the pa
     expect_to_read_all(tab, height, "#result, .lesson, {last_words}")
     tab.close()
   }
+}
+
+test "a reveal begins with its result clear of the view, though the page had been scrolled" {
+  set_time_limit(2m)
+  tab = resume(at_island(7, :fifth), has_touch: true)
+  tab.resize(600, 275)
+  tab.tap("Take a look")
+  press_keys(tab, "5 f 3 4 f 3 4 f 5 5 f 2")
+  place_boat(tab, spot_at(180))
+  tab.scroll_by(css("#sky"), 0.0, 2000.0)
+  tab.tap("Drop anchor")
+  wait_for_frame()
+  expect_to_read_all(tab, 275, "#result, .lesson, {last_words}")
+}
+
+test "on the narrowest sideways phone, the slider stays clear of the buttons" {
+  set_time_limit(2m)
+  tab = resume(at_island(7, :fifth), has_touch: true)
+  tab.resize(577, 320)
+  guess(tab, spot_at(180))
+  wait_for_frame()
+  expect_to_read_all(tab, 320, "#result, .lesson, {last_words}")
 }

@@ -18,18 +18,45 @@ fn verdict(meters_off: Int) -> Str {
   }
 }
 
+fn element_for(selector: Str) -> Element {
+  document.query_selector(selector) else panic("a reveal has all its parts")
+}
+
+// The words can be read down to here. On a phone held sideways, the buttons are beside them, and
+// they run to the screen's edge.
+fn fold() -> F64 {
+  words = element_for(".comparison").get_bounding_client_rect()
+  row = element_for(".orders > .row").get_bounding_client_rect()
+  if row.left >= words.right { F64(window.inner_height) } else { row.top }
+}
+
+// The first of the words that run past the fold.
+fn first_unread() -> DOMRect? {
+  bottom = fold()
+  document.query_selector_all("#result, .lesson, .verdicts li, .passage, .likeness")
+    .map(part => part.get_bounding_client_rect())
+    .first_where(box => box.bottom > bottom)
+}
+
+// Brings the first unread words to the top of the screen, or up to the view if that stays put.
+fn read_on() {
+  unread = first_unread() else return
+  lookout = element_for("#lookout")
+  stays_put = window.get_computed_style(lookout).get_property_value("position") == "sticky"
+  top = if stays_put { lookout.get_bounding_client_rect().height } else { 0.0 }
+  distance = (unread.top - top).floor()
+
+  // If they're already there, they're too long to fit. Half of the room at a time skips no line.
+  window.scroll_by(0, if distance > 0.0 { distance } else { (fold() - top) / 2.0 })
+}
+
 pub view Reveal(fix: Fix) {
   var has_more_to_read = false
 
-  fn watch_the_fold(buttons: HTMLDivElement) {
+  task watch_the_fold {
     loop {
       _ = await Window.next_frame()
-      ending = document.get_element_by_id("comparison") else panic("a reveal has a comparison")
-      (words, row) = (ending.get_bounding_client_rect(), buttons.get_bounding_client_rect())
-
-      // On a phone held sideways, the buttons are beside the words, which run to the screen's edge.
-      fold = if row.left >= words.right { F64(window.inner_height) } else { row.top }
-      @has_more_to_read = words.bottom > fold
+      @has_more_to_read = first_unread() is not none
     }
   }
 
@@ -40,13 +67,13 @@ pub view Reveal(fix: Fix) {
     if fix.looks == most_looks { <small>" with −{second_look_cost} for looking again"</small> }
   </h2>
   <p class="lesson">{lesson_for(game.puzzle.island, fix)}</p>
-  <div id="comparison" class="comparison">
+  <div class="comparison">
     if not fix.notes.list.is_empty() { <Verdicts fix={fix}/> }
     <Passage/>
   </div>
 
   // On a narrow screen, the buttons stay at the bottom, and can cover the words.
-  <div class="row" on.mount={await watch_the_fold(element)}>
+  <div class="row">
     <WayOn/>
     <button on.click={game.sail_the_passage()}>
       <Icon name={icons.rotate_ccw}/>"Sail it again"
@@ -54,7 +81,7 @@ pub view Reveal(fix: Fix) {
 
     // This comes last, so that when it goes, the way on doesn't slide under the player's finger.
     if @has_more_to_read {
-      <button class="more" on.click={Window.scroll_to("result")}>
+      <button class="more" on.click={read_on()}>
         "More to read"<Icon name={icons.arrow_down}/>
       </button>
     }
