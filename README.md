@@ -28,6 +28,10 @@ one has only been tried in Chromium.
 - **An island may have fewer summits than usual.** Voyage 69's first has two.
 - **An older page's save that has no spot takes the puzzle's.** That's a voyage which it saved between
   a glimpse and its anchor.
+- **A reload ends a glimpse,** and neither Help nor the question about leaving pauses one. The look is
+  spent either way.
+- **The keys for notes go by the character typed,** so some keyboards need the buttons. On a Russian
+  layout, or with Shift, `L` and `F` do nothing, and a French layout needs Shift for the numbers.
 
 ## How to play
 
@@ -114,7 +118,7 @@ The light is always from the left, so it doesn't give the bearing away.
 ## The rules that it keeps
 
 The rules are in site/src/rules, the canvas code is in site/src/drawing, and the state and the views
-are in site/src. The proofs are about calls that return, and none covers a canvas's pixels. That the
+are in site/src. The scripts in test/ play the built site in real time. The proofs are about calls that return, and none covers a canvas's pixels. That the
 page hands each rule the right values is only tested. So is the geometry that the proved rules share:
 the distance between two spots, where a summit appears in a view, and how tall it looks. The rules about
 looks, guesses and notes hold for one sailing of a voyage. Leaving it, or opening its link in a new tab,

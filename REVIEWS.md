@@ -89,3 +89,8 @@ checked the size and gap clues for ten near misses on each. I saw no lost save a
 - **The keys for notes depend on the keyboard.** With emulated keys, `2` `L` `1` makes no note on a
   Russian layout, or if L is typed with Shift, as Help's capital might suggest. A French layout needs
   Shift for the numbers. Nothing says that a key was ignored, and the glimpse runs on.
+
+## 2027-01-08, what became of these
+
+All four bugs above are fixed, and so is the missing steam where summit 1 is in plain view. The other
+points for the owner stay as they are, and README.md gives them as limits.
