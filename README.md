@@ -118,11 +118,11 @@ The light is always from the left, so it doesn't give the bearing away.
 ## The rules that it keeps
 
 The rules are in site/src/rules, the canvas code is in site/src/drawing, and the state and the views
-are in site/src. The scripts in test/ play the built site in real time. The proofs are about calls that return, and none covers a canvas's pixels. That the
-page hands each rule the right values is only tested. So is the geometry that the proved rules share:
-the distance between two spots, where a summit appears in a view, and how tall it looks. The rules about
-looks, guesses and notes hold for one sailing of a voyage. Leaving it, or opening its link in a new tab,
-starts it afresh.
+are in site/src. The scripts in test/ play the built site in real time. The proofs are about calls that
+return, and none covers a canvas's pixels. That the page hands each rule the right values is only
+tested. So is the geometry that the proved rules share: the distance between two spots, where a summit
+appears in a view, and how tall it looks. The rules about looks, guesses and notes hold for one sailing
+of a voyage. Leaving it, or opening its link in a new tab, starts it afresh.
 
 **The chart and every skyline come from one grid of heights.** The shapes that raise an island are
 thrown away once the grid is filled, so there's nothing else to draw from.
@@ -237,8 +237,8 @@ which means the point midway between them.
   it says of a summit's order, hiding, gap, height or place is true of the two views as the game works
   them out. "Closer in" and "farther out" are true of the two spots. The summit that's picked for its
   place has moved at least as far as any that shows in both views. "Much the same" is only said when no
-  other clue applies, so never if such a summit has moved 2°. A gap clue speaks of the line just when
-  that leads the right way, by over a billionth of a meter.
+  other clue applies, so never if such a summit has moved 2°. Of a gap clue's two endings, the one
+  about the line is picked just when it leads the right way, by over a billionth of a meter.
 - Only tested: each clue's words, ties, and which summits the other clues name when several would do.
   So are the remarks that go with a clue: that the guess had the right side, that the island looks
   larger or smaller, and that the sailor was nearer to a summit or a pair, or farther from it. For a
