@@ -12,6 +12,9 @@ ACCELERATED = [
 
 ALL = {"sky", "land", "notes", "rings", "marks"}
 
+# The GPU doesn't always round a color the same way twice. This is out of 255.
+ROUNDING = 2
+
 # Reading a canvas itself could stop it from being accelerated, so this reads a copy.
 PIXELS = """Object.fromEntries([...document.querySelectorAll('canvas')].map(canvas => {
   const pen = new OffscreenCanvas(48, 48).getContext('2d', {willReadFrequently: true})
@@ -33,7 +36,7 @@ def expect_to_come_back(tab, stage, painted):
     assert {name for name, pixels in before.items() if any(pixels)} == painted, stage
     reset_graphics(tab)
     after = tab.run(PIXELS)
-    changed = [name for name in before if before[name] != after[name]]
+    changed = [name for name in before if any(abs(a - b) > ROUNDING for a, b in zip(before[name], after[name]))]
     assert not changed, f"{stage}, these canvases didn't come back: {changed}"
 
 
