@@ -1,4 +1,4 @@
-"""Plays the built site in Chromium, for what page tests can't do: late input and a graphics reset."""
+"""Plays the built site in Chromium, for what page tests can't do, such as late input or a graphics reset."""
 import contextlib
 import fcntl
 import functools

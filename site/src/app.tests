@@ -1,7 +1,31 @@
-import test_tabs { css, role }
-import ./steps { open_game, start_voyage, wait_for_frame }
+import test_tabs { css, role, wait }
+import ./notebook { look_at_38 }
+import ./rules/shapes { spot_at }
+import ./steps {
+  caption, follow_link, heading, listed_notes, make_notes, open_game, place_boat, press_keys,
+  start_voyage, verdicts, wait_for_frame,
+}
 
 with test_tabs
+
+test "the README's example plays as it's shown" {
+  set_time_limit(2m)
+  tab = follow_link(42)
+  tab.click("Take a look")
+  make_notes(tab, ["2 left of 1"])
+  place_boat(tab, spot_at(180))
+  expect tab.is_visible("Your boat is in the south (180°), 3.0 km out.")
+  tab.click("Drop anchor")
+  expect heading(tab) == "Close by. 520 m off, for 85 points"
+  expect verdicts(tab) == ["2 left of 1: true"]
+  expect tab.texts(css(".lesson")) == [
+    "Summits 2 and 1 are closer together in the sketch than from your guess. "
+      + "A gap closes as you near the line through them.",
+  ]
+
+  wait(4s)
+  expect caption(tab)[0] == "From the south (190°), 3.0 km out"
+}
 
 test "the help gives the scoring and the keys, and closes again" {
   tab = start_voyage()
@@ -17,6 +41,21 @@ test "the help gives the scoring and the keys, and closes again" {
   expect tab.has_text(role(:dialog), "Take back the last note")
   tab.click("Got it")
   expect tab.count(role(:dialog)) == 0
+}
+
+test "the question about leaving starts on Stay, and Escape or Enter closes it with nothing lost" {
+  set_time_limit(2m)
+  tab = look_at_38()
+  press_keys(tab, "left 2 l 1")
+  saved = tab.stored(:tab, "voyage")
+  tab.click("Leave the voyage")
+  expect tab.is_visible("Leave this voyage?") and tab.is_focused("Stay")
+
+  tab.press(each("escape", "enter"))
+  wait(1s)
+  expect not tab.is_visible("Leave this voyage?") and tab.stored(:tab, "voyage") == saved
+  expect tab.is_visible("Your boat is in the south (180°), 3.0 km out.")
+  expect listed_notes(tab) == ["2 left of 1"]
 }
 
 test "on a small phone, the page fits, and the glimpse and the reveal are both in sight" {

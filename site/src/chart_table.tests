@@ -1,4 +1,5 @@
 import test_tabs { BrowserTab, css }
+import ./notebook { look_at_38 }
 import ./rules/itinerary { puzzle_for }
 import ./steps {
   badge_colors, caption, chart_color, click_chart, hex, open_game, point_at_chart, shows_chart_of,
@@ -62,6 +63,13 @@ test "the arrow keys steer, go on while they're held, and stop at the edge of th
   for _ in 0..6 { tab.press("up") }
   tab.press("down")
   expect caption(tab)[0] == "From the south (190°), 2.7 km out"
+}
+
+test "with no boat yet, any arrow key launches one in the south" {
+  set_time_limit(2m)
+  tab = look_at_38()
+  tab.press(each("left", "right", "up", "down"))
+  expect tab.is_visible("Your boat is in the south (180°), 3.0 km out.")
 }
 
 test "the far side of the highest summit is shaded" {

@@ -1,7 +1,9 @@
 import test_tabs { BrowserTab, css, role, wait }
 import ./rules/itinerary { Leg, island_name, puzzle_for }
+import ./rules/voyage { points_for }
 import ./steps {
-  guess, heading, just_off, look_again, place_boat, shows_view_from, start_voyage, tally, today,
+  resume, guess, heading, just_off, look_again, place_boat, shows_view_from, start_voyage, tally,
+  today,
 }
 
 with test_tabs
@@ -61,4 +63,44 @@ test "an island can be revisited, and that doesn't carry over to the next voyage
   tab.click("Open the logbook")
   tab.click("New voyage")
   expect tally(tab) == "Island 1 of 5 · 0 points" and tab.is_visible("Take a look")
+}
+
+// Opens the logbook of voyage 38, whose islands have shared these points as evenly as they can.
+fn open_logbook_with(total: Int) -> BrowserTab {
+  var trip = Voyage(38)
+  for i, leg in Leg.all {
+    answer = puzzle_for(38, leg).answer
+    guess = List
+        .filled_by(1800, tenths => answer.moved(clockwise: tenths))
+        .first_where(spot => points_for(spot.meters_to(answer), 1) == (total + i) / 5)
+      else panic("some guess gets those points")
+    expect trip.look(answer) and trip.anchor(guess, answer)
+    _ = trip.sail_on()
+  }
+
+  tab = resume(trip)
+  tab.click("Open the logbook")
+  tab
+}
+
+test "the rank goes up at 150, 275, 375 and 450 points" {
+  set_time_limit(3m)
+  (total, rank) = each(
+    (149, "Deckhand"),
+    (150, "Lookout"),
+    (274, "Lookout"),
+    (275, "Pilot"),
+    (374, "Pilot"),
+    (375, "Navigator"),
+    (449, "Navigator"),
+    (450, "Master surveyor"),
+  )
+  tab = open_logbook_with(total)
+  expect tab.texts(css(".logbook h2")) == ["{rank}, with {total} of 500 points"]
+}
+
+test "voyage 38's islands keep their names and their order" {
+  set_time_limit(2m)
+  expect open_logbook_with(500).texts(css(".logbook tbody button"))
+    == ["Skua Isle", "Obsidian Rock", "Lantern Skerry", "Ember Holm", "Petrel Island"]
 }

@@ -1,6 +1,7 @@
 import test_tabs { BrowserTab, css, wait }
 import ./rules/itinerary { puzzle_for }
 import ./rules/shapes { spot_at }
+import ./rules/voyage { Voyage }
 import ./rules/waters { Spot }
 import ./steps {
   at_island, resume, badge_colors, caption, chart_color, follow_link, guess, has_pin, heading, hex,
@@ -149,6 +150,24 @@ test "a saved guess is revealed against the spot that it was scored by, even if 
   tab.type(slider, "1000")
   expect is_at(tab, spot_at(130, range: 3300))
   expect shown_likeness(tab) == 100.0
+}
+
+test "the heading changes its words just past 150, 600 and 1,500 m" {
+  set_time_limit(3m)
+  (tenths, range, words) = each(
+    (2150, 3150, "Spot on! 150 m off, for 100 points"),
+    (2150, 3160, "Close by. 160 m off, for 99 points"),
+    (2265, 3000, "Close by. 600 m off, for 82 points"),
+    (2267, 3000, "In the right waters. 610 m off, for 81 points"),
+    (2440, 3000, "In the right waters. 1,500 m off, for 46 points"),
+    (2442, 3000, "Off course. 1,510 m off, for 45 points"),
+  )
+
+  // A pointer can't place the boat this finely, so the guess comes from a save.
+  answer = puzzle_for(38, :first).answer
+  var trip = Voyage(38)
+  expect trip.look(answer) and trip.anchor(Spot { bearing: tenths, range }, answer)
+  expect heading(resume(trip)) == words
 }
 
 test "a guess from where a summit looks much lower is told so" {
