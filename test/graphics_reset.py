@@ -10,7 +10,7 @@ ACCELERATED = [
     "--enable-gpu-rasterization", "--disable-gpu-process-crash-limit",
 ]
 
-ALL = {"sky", "land", "notes", "rings", "marks"}
+ALL = {"sky", "land", "overlay", "rings", "marks"}
 
 # The GPU doesn't always round a color the same way twice. This is out of 255.
 ROUNDING = 2
@@ -51,7 +51,7 @@ with open_browser(*ACCELERATED) as browser:
 
     tab.press("Take a look")
     tab.wait_until("document.querySelector('#land').style.opacity == 1")
-    expect_to_come_back(tab, "in a glimpse", ALL - {"notes"})
+    expect_to_come_back(tab, "in a glimpse", ALL - {"overlay"})
 
     for key in ["2", "l", "1", "ArrowLeft"]:
         tab.key(key)

@@ -10,14 +10,14 @@ import ./presses
 import ./rules/lesson { line_in_lesson }
 import ./rules/waters { Spot }
 
-pub type Order = clockwise | counterclockwise | closer | farther | anchor
+pub type Maneuver = clockwise | counterclockwise | closer | farther | anchor
 
 pub const helm_keys = [
-  Command { id: Order.clockwise, label: "Sail clockwise", keys: "left" },
-  Command { id: Order.counterclockwise, label: "Sail counterclockwise", keys: "right" },
-  Command { id: Order.closer, label: "Sail closer", keys: "up" },
-  Command { id: Order.farther, label: "Sail farther out", keys: "down" },
-  Command { id: Order.anchor, label: "Drop anchor", keys: "enter" },
+  Command { id: Maneuver.clockwise, label: "Sail clockwise", keys: "left" },
+  Command { id: Maneuver.counterclockwise, label: "Sail counterclockwise", keys: "right" },
+  Command { id: Maneuver.closer, label: "Sail closer", keys: "up" },
+  Command { id: Maneuver.farther, label: "Sail farther out", keys: "down" },
+  Command { id: Maneuver.anchor, label: "Drop anchor", keys: "enter" },
 ]
 
 // A second press this soon after the first is taken for a slip.
@@ -32,11 +32,11 @@ pub action take_the_helm() {
   await sleep(double_press)
 }
 
-fn obey(order: Order, press: KeyEvent) {
+fn carry_out(maneuver: Maneuver, press: KeyEvent) {
   is_slip = press.repeat or take_the_helm.running or not presses.were_shown_at(press.time_stamp)
-  if order == :anchor and is_slip { return }
+  if maneuver == :anchor and is_slip { return }
   take_the_helm.stop()
-  match order {
+  match maneuver {
     :clockwise => game.nudge(clockwise: 25)
     :counterclockwise => game.nudge(clockwise: -25)
     :closer => game.nudge(outward: -100)
@@ -117,7 +117,9 @@ view Chart() {
     role="application"
     aria-label="Survey chart. The arrow keys move the boat."
     tabindex="0"
-    on.keydown={if @listener.press(event, helm_keys) is some(order) { obey(order, event) }}
+    on.keydown={
+      if @listener.press(event, helm_keys) is some(maneuver) { carry_out(maneuver, event) }
+    }
     on.pointerdown={
       if event.button != 0 { return }
       @held_by = event.id

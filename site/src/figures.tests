@@ -75,10 +75,10 @@ pub fn badge_above(tab: BrowserTab, color: Str, x: F64, y: F64) -> Badge? {
   for above in 8..120 {
     at = y - F64(above)
     if at < 0.0 or (lowest is some(bottom) and at < bottom - 20.0) { break }
-    if hex(tab.color_at(css("#notes"), x, at)) != color { continue }
+    if hex(tab.color_at(css("#overlay"), x, at)) != color { continue }
     lowest = lowest else at
     highest = at
   }
 
-  badge_at(tab, "#notes", x, (try lowest + highest) / 2.0)
+  badge_at(tab, "#overlay", x, (try lowest + highest) / 2.0)
 }

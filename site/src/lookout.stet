@@ -79,11 +79,12 @@ fn draw_land(sheet: Sheet) {
   panorama.draw_land(sheet, relief)
 }
 
-fn keep_notes_drawn(canvas: HTMLCanvasElement) {
-  await keep_drawn(canvas, () => (game.stage, game.sightings), sheet => draw_notes(sheet))
+fn keep_overlay_drawn(canvas: HTMLCanvasElement) {
+  await keep_drawn(canvas, () => (game.stage, game.sightings), sheet => draw_overlay(sheet))
 }
 
-fn draw_notes(sheet: Sheet) {
+// What's laid over the land: the summits' pins, and in a reveal, the sketch's red outline.
+fn draw_overlay(sheet: Sheet) {
   if game.stage is :revealed(_) { panorama.draw_outline(sheet, @sketch) }
   panorama.draw_pins(sheet, game.sightings)
 }
@@ -97,7 +98,7 @@ pub view Lookout() {
         style.opacity="{1.0 - @fog}"
         on.mount={await keep_land_drawn(element)}
       ></canvas>
-      <canvas id="notes" on.mount={await keep_notes_drawn(element)}></canvas>
+      <canvas id="overlay" on.mount={await keep_overlay_drawn(element)}></canvas>
       if game.glimpse_left is some(left) {
         <div class="fuse" style.width="{100.0 * left / game.glimpse_length}%"></div>
       }

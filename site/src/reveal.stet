@@ -9,7 +9,7 @@ import ./rules/skyline { likeness, skyline_from }
 import ./rules/voyage { Fix, bullseye, most_looks, second_look_cost }
 import ./rules/waters { Spot, arrived }
 
-fn verdict(meters_off: Int) -> Str {
+fn how_close(meters_off: Int) -> Str {
   if meters_off <= bullseye { return "Spot on!" }
   match meters_off {
     0..=600 => "Close by."
@@ -62,7 +62,7 @@ pub view Reveal(fix: Fix) {
 
   // The heading takes the focus, and not the button, so a second Enter can't skip the reveal.
   <h2 id="result" tabindex="-1" autofocus>
-    "{verdict(fix.meters_off())} {fix.meters_off().with_commas()} m off, "
+    "{how_close(fix.meters_off())} {fix.meters_off().with_commas()} m off, "
     "for {fix.points().with_noun("point", "points")}"
     if fix.looks == most_looks { <small>" with −{second_look_cost} for looking again"</small> }
   </h2>

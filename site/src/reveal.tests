@@ -67,7 +67,7 @@ test "the red outline is the sketch's skyline, and the percentage is its overlap
   puzzle = puzzle_for(today, :first)
   guess(tab, spot_at(200))
   wait_for_frame()
-  width = tab.bounding_box(css("#notes")).width
+  width = tab.bounding_box(css("#overlay")).width
   var both = 0.0, either = 0.0
   for column in 0..100 {
     across = F64(column) / 100.0
@@ -76,7 +76,7 @@ test "the red outline is the sketch's skyline, and the percentage is its overlap
     both += min(sketched, guessed)
     either += max(sketched, guessed)
     if sketched > 0.01 {
-      expect tab.color_at(css("#notes"), across * width, (0.42 - sketched) * width).a > 0
+      expect tab.color_at(css("#overlay"), across * width, (0.42 - sketched) * width).a > 0
     }
   }
 

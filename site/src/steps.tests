@@ -102,7 +102,7 @@ pub fn shows_view_from(tab: BrowserTab, terrain: Terrain, spot: Spot) -> Bool {
 
 // The pixel of the view where a summit's top is from this spot.
 pub fn view_pixel(tab: BrowserTab, summit: Summit, spot: Spot) -> (F64, F64) {
-  width = tab.bounding_box(css("#notes")).width
+  width = tab.bounding_box(css("#overlay")).width
   toward = summit.node.point() - spot.point()
   aside =
     (toward.x.atan2(toward.y).to_degrees() - F64(spot.bearing) / 10.0).floor_mod(360.0) - 180.0
@@ -114,7 +114,7 @@ pub fn has_pin(tab: BrowserTab, summit: Summit, spot: Spot) -> Bool {
   (x, y) = view_pixel(tab, summit, spot)
   for above in 8..60 {
     for beside in [0.0, -2.0, 2.0] {
-      color = tab.color_at(css("#notes"), x + beside, max(y - F64(above), 0.0))
+      color = tab.color_at(css("#overlay"), x + beside, max(y - F64(above), 0.0))
       if hex(color) == badge_colors[summit.number - 1] { return true }
     }
   }

@@ -2,7 +2,7 @@
 import random
 import ./eruption { erupt }
 import ./puzzle { Puzzle, sampled_spots }
-import ./sighting { is_covered, shows_vent, sightings_from }
+import ./sighting { is_covered, suits_first_two_islands, sightings_from }
 
 pub type VoyageNumber = u32
 
@@ -57,7 +57,9 @@ fn first_fair_puzzle(number: VoyageNumber, leg: Leg, eruptions: Size) -> Puzzle?
 
     // Spots are only dropped after the shuffle, since shared links depend on its order.
     var candidates = rng.sample(sampled_spots, sampled_spots.size)
-    if leg.steams { candidates.retain(spot => shows_vent(island, spot)) }
+    if leg.steams {
+      candidates.retain(spot => suits_first_two_islands(island, spot))
+    }
 
     if Puzzle.choose(island, candidates) is some(puzzle) { return puzzle }
   }

@@ -8,9 +8,9 @@ import ./waters { Spot }
 // the very top, but the hill is in plain view.
 const own_hill = 350.0
 
-// A plume starts at the very top, so a steaming puzzle only chooses a spot from which even its own
-// hill covers that by at most this many meters. Shared links depend on this limit.
-const deepest_vent = 8.0
+// The first two islands are only sketched from where summit 1's own hill covers its top by at most
+// this many meters. Shared links depend on this limit.
+const deepest_cover = 8.0
 
 // `blocked_at` is the distance to the crest that hides the summit, if one does.
 pub data Sighting { summit: Summit, across: F64, rise: F64, blocked_at: F64? }
@@ -50,13 +50,14 @@ pub fn sightings_from(island: Island, spot: Spot) -> List<Sighting> {
   island.summits.map(summit => sight_of(island.terrain, spot, summit))
 }
 
-// Whether a steaming puzzle may choose this spot, since its plume would be seen from the very top.
-pub fn shows_vent(island: Island, spot: Spot) -> Bool {
+// Whether a voyage's first or second island may be sketched from this spot. Those always steam, so
+// summit 1 has to show almost to its top. Whether a later island steams is up to steam.stet.
+pub fn suits_first_two_islands(island: Island, spot: Spot) -> Bool {
   summit = island.summits.first() else return false
   if sight_of(island.terrain, spot, summit).is_hidden() { return false }
   (ray, distance) = line_to(summit, spot)
   crest = ray.crest(island.terrain, within: distance) else return true
-  crest.rise * distance <= F64(summit.height) + deepest_vent
+  crest.rise * distance <= F64(summit.height) + deepest_cover
 }
 
 // The line of sight to a summit, and how far off that is.

@@ -1,6 +1,6 @@
 import ./itinerary { VoyageNumber, puzzle_for }
 import ./shapes { spot_at }
-import ./sighting { shows_vent }
+import ./sighting { suits_first_two_islands }
 
 // Whether a puzzle has stirred after no look, one look and two.
 fn stirrings(number: VoyageNumber, leg: Leg) -> List<Bool> {
@@ -25,7 +25,7 @@ test "an island whose sketch hides summit 1 stays cool" {
 test "an island stirs even if summit 1's own hill covers its top by more than 8 m" {
   (number, leg) = each((u32(820), Leg.fourth), (u32(20270216), Leg.fifth))
   puzzle = puzzle_for(number, leg)
-  expect not shows_vent(puzzle.island, puzzle.answer)
+  expect not suits_first_two_islands(puzzle.island, puzzle.answer)
   expect stirrings(number, leg) == [false, false, true]
 }
 
