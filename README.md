@@ -233,7 +233,7 @@ A gap clue only speaks of the line through its summits, and rules it in red, whe
 way: "farther apart" with the true spot farther from the line than the guess, or "closer together" with
 it nearer. Otherwise, as in a tie, it says that the sailor was nearer to the pair or farther from it,
 which means the point midway between them.
-- Proved: the clue is of the first kind that applies, by the limits in site/src/rules/clue.stet. What
+- Proved: the clue is of the first kind that applies, by the limits in site/src/rules/clue_spec.stet. What
   it says of a summit's order, hiding, gap, height or place is true of the two views as the game works
   them out. "Closer in" and "farther out" are true of the two spots. The summit that's picked for its
   place has moved at least as far as any that shows in both views. "Much the same" is only said when no

@@ -293,7 +293,7 @@ dialog h2 { font-size: 1.5rem; outline: none }
   }
 
   .revealing .orders { position: relative; gap: 0.2rem }
-  .lesson { font-size: 0.95rem; line-height: 1.3 }
+  .clue { font-size: 0.95rem; line-height: 1.3 }
 
   /* The rest hangs below that first screenful, with room to scroll clear of the buttons. */
   .comparison { position: absolute; inset: 100% 0 auto; padding-top: 0.7rem }

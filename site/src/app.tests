@@ -18,7 +18,7 @@ test "the README's example plays as it's shown" {
   tab.click("Drop anchor")
   expect heading(tab) == "Close by. 520 m off, for 85 points"
   expect verdicts(tab) == ["2 left of 1: true"]
-  expect tab.texts(css(".lesson")) == [
+  expect tab.texts(css(".clue")) == [
     "Summits 2 and 1 are closer together in the sketch than from your guess. "
       + "A gap closes as you near the line through them.",
   ]

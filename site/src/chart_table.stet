@@ -7,7 +7,7 @@ import ./drawing/chart_marks
 import ./drawing/sheet { Sheet, keep_drawn }
 import ./game
 import ./presses
-import ./rules/lesson { line_in_lesson }
+import ./rules/clue_choice { line_in_lesson }
 import ./rules/waters { Spot }
 
 pub type Maneuver = clockwise | counterclockwise | closer | farther | anchor

@@ -45,7 +45,7 @@ fn look_at_six_summits(screen: Screen) -> BrowserTab {
 
 // The verdicts are in sight, or the sign leads to them, and it's never over a slider or a clue.
 fn expect_verdicts_within_reach(tab: BrowserTab, screen: Screen) {
-  expect are_in_sight(tab, screen, "#result, .lesson")
+  expect are_in_sight(tab, screen, "#result, .clue")
   has_more = not are_in_sight(tab, screen, last_words)
   expect tab.is_visible("More to read") == has_more
   if not has_more { return }
@@ -58,10 +58,10 @@ fn expect_verdicts_within_reach(tab: BrowserTab, screen: Screen) {
 
   // Only an upright phone scrolls its view away.
   if screen == upright {
-    words = tab.bounding_boxes(css(".lesson, {last_words}"))
+    words = tab.bounding_boxes(css(".clue, {last_words}"))
     expect words.all(box => box.y >= 0.0 and box.y + box.height <= row.y)
   } else {
-    expect are_in_sight(tab, screen, ".lesson, {last_words}")
+    expect are_in_sight(tab, screen, ".clue, {last_words}")
   }
 }
 

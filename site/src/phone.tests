@@ -1,7 +1,7 @@
 // What a player can see of the reveal on a small screen.
 import test_tabs { BrowserTab, css }
 import ./rules/itinerary { VoyageNumber, puzzle_for }
-import ./rules/lesson { lesson_for }
+import ./rules/clue_choice { lesson_for }
 import ./rules/shapes { spot_at }
 import ./rules/voyage { Fix }
 import ./steps { at_island, resume, caption, follow_link, guess, place_boat, wait_for_frame }
@@ -15,7 +15,7 @@ fn is_in_sight(tab: BrowserTab, selector: Str) -> Bool {
 }
 
 fn expect_whole_reveal(tab: BrowserTab) {
-  parts = [".lookout", ".chart", ".orders h2", ".lesson"]
+  parts = [".lookout", ".chart", ".orders h2", ".clue"]
   expect parts.filter(part => not is_in_sight(tab, part)) == []
   boxes = parts.map(part => tab.bounding_box(css(part)))
   for i in 1..boxes.size { expect not boxes[i - 1].overlaps(boxes[i]) }
@@ -31,7 +31,7 @@ test "at 390 by 800, a clue is in sight with the result, the view, the chart and
   tab.resize(390, 800)
   guess(tab, spot_at(180))
   wait_for_frame()
-  expect tab.has_text(css(".lesson"), "Summits 2 and 1 are farther apart in the sketch")
+  expect tab.has_text(css(".clue"), "Summits 2 and 1 are farther apart in the sketch")
   expect_whole_reveal(tab)
   tab.type(css(".passage input"), "1000")
   expect caption(tab)[0] == "From the west (280°), 3.0 km out"
@@ -47,7 +47,7 @@ test "at 390 by 800, a long clue is in sight too, on an island of six summits" {
   tab.resize(390, 800)
   guess(tab, spot_at(degrees))
   wait_for_frame()
-  expect tab.has_text(css(".lesson"), clue)
+  expect tab.has_text(css(".clue"), clue)
   expect_whole_reveal(tab)
 }
 
@@ -106,7 +106,7 @@ test "on any narrow screen, the page says that there's more to read just when th
     tab.scroll_by(css(".orders > .row"), 0.0, -2000.0)
     wait_for_frame()
     expect not tab.overflows_horizontally(css("html"))
-    has_more = not is_in_sight(tab, ".lesson") or not is_in_sight(tab, ".likeness")
+    has_more = not is_in_sight(tab, ".clue") or not is_in_sight(tab, ".likeness")
     expect tab.is_visible("More to read") == has_more
     if not has_more { continue }
 
@@ -116,7 +116,7 @@ test "on any narrow screen, the page says that there's more to read just when th
     expect not tab.overflows_horizontally(css(".orders > .row, .orders button"))
     tab.click("More to read")
     wait_for_frame()
-    expect is_in_sight(tab, ".lesson") and is_in_sight(tab, ".likeness")
+    expect is_in_sight(tab, ".clue") and is_in_sight(tab, ".likeness")
     expect not tab.is_visible("More to read")
   }
 }

@@ -51,9 +51,9 @@ test "on a short sideways phone, one press shows the clue, and more show the ver
   tab.tap("Drop anchor")
   wait_for_frame()
   expect tab.count(css(".verdicts li")) == note_count
-  expect in_sight(tab, height, ".lesson") == [false]
+  expect in_sight(tab, height, ".clue") == [false]
   read_on(tab)
-  expect in_sight(tab, height, ".lesson") == [true]
+  expect in_sight(tab, height, ".clue") == [true]
   expect_to_read_all(tab, height, last_words)
 }
 
@@ -80,7 +80,7 @@ test "on any small screen, all of a reveal can be read in order, wherever the pa
     tab.scroll_by(css(".orders > .row"), 0.0, if round % 2 == 0 { -2000.0 } else { 2000.0 })
     tab.tap("Drop anchor")
     wait_for_frame()
-    expect_to_read_all(tab, height, "#result, .lesson, {last_words}")
+    expect_to_read_all(tab, height, "#result, .clue, {last_words}")
     tab.close()
   }
 }
@@ -95,7 +95,7 @@ test "a reveal begins with its result clear of the view, though the page had bee
   tab.scroll_by(css("#sky"), 0.0, 2000.0)
   tab.tap("Drop anchor")
   wait_for_frame()
-  expect_to_read_all(tab, 275, "#result, .lesson, {last_words}")
+  expect_to_read_all(tab, 275, "#result, .clue, {last_words}")
 }
 
 test "on the narrowest sideways phone, the slider stays clear of the buttons" {
@@ -104,5 +104,5 @@ test "on the narrowest sideways phone, the slider stays clear of the buttons" {
   tab.resize(577, 320)
   guess(tab, spot_at(180))
   wait_for_frame()
-  expect_to_read_all(tab, 320, "#result, .lesson, {last_words}")
+  expect_to_read_all(tab, 320, "#result, .clue, {last_words}")
 }

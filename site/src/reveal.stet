@@ -4,7 +4,7 @@ import icons { Icon }
 import ./game
 import ./logbook { Logbook }
 import ./presses { WaryButton }
-import ./rules/lesson { lesson_for }
+import ./rules/clue_choice { lesson_for }
 import ./rules/skyline { likeness, skyline_from }
 import ./rules/voyage { Fix, bullseye, most_looks, second_look_cost }
 import ./rules/waters { Spot, arrived }
@@ -33,7 +33,7 @@ fn fold() -> F64 {
 // The first of the words that run past the fold.
 fn first_unread() -> DOMRect? {
   bottom = fold()
-  document.query_selector_all("#result, .lesson, .verdicts li, .passage, .likeness")
+  document.query_selector_all("#result, .clue, .verdicts li, .passage, .likeness")
     .map(part => part.get_bounding_client_rect())
     .first_where(box => box.bottom > bottom)
 }
@@ -66,7 +66,7 @@ pub view Reveal(fix: Fix) {
     "for {fix.points().with_noun("point", "points")}"
     if fix.looks == most_looks { <small>" with −{second_look_cost} for looking again"</small> }
   </h2>
-  <p class="lesson">{lesson_for(game.puzzle.island, fix)}</p>
+  <p class="clue">{lesson_for(game.puzzle.island, fix)}</p>
   <div class="comparison">
     if not fix.notes.list.is_empty() { <Verdicts fix={fix}/> }
     <Passage/>

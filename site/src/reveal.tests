@@ -111,7 +111,7 @@ test "a guess from the wrong side is told which summits changed places" {
   tab = start_voyage()
   guess(tab, spot_at(270))
   expect caption(tab)[1] == "Left to right: 2, 1 (3 is hidden)"
-  expect tab.has_text(css(".lesson"), "In the sketch, summit 1 is left of 2.")
+  expect tab.has_text(css(".clue"), "In the sketch, summit 1 is left of 2.")
   tab.type(slider, "1000")
   expect caption(tab)[1] == "Left to right: 1, 3, 2"
 }
@@ -174,7 +174,7 @@ test "a guess from where a summit looks much lower is told so" {
   tab = follow_link(38)
   guess(tab, spot_at(100))
   expect heading(tab) == "Off course. 5,060 m off, for 0 points"
-  expect tab.texts(css(".lesson"))
+  expect tab.texts(css(".clue"))
     == ["Summit 2 looks taller in the sketch than from your guess, so the sailor was nearer to it."]
 }
 
@@ -182,7 +182,7 @@ test "a guess from where a summit has moved across the view is told so" {
   tab = resume(at_island(152, :second))
   guess(tab, Spot { bearing: 2525, range: 2600 })
   expect heading(tab) == "Off course. 2,140 m off, for 20 points"
-  expect tab.texts(css(".lesson")) == [
+  expect tab.texts(css(".clue")) == [
     "Summit 1 stands farther left in the sketch than from your guess. "
       + "The view always faces the middle of the island.",
   ]

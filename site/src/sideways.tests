@@ -15,7 +15,7 @@ const small_phone = Screen { width: 667, height: 375 }
 
 const buttons = ".orders button"
 const pictures = [".lookout .layers", ".chart", ".summits"]
-const reveal_words = ["#result", ".lesson", ".passage", ".likeness"]
+const reveal_words = ["#result", ".clue", ".passage", ".likeness"]
 
 fn Screen.holds(self, box: BoundingBox) -> Bool {
   0.0 <= box.x <= F64(@width) - box.width and 0.0 <= box.y <= F64(@height) - box.height
@@ -86,10 +86,10 @@ test "the result and a long clue are in sight at 844 by 390, and can be reached 
   tab.resize(screen.width, screen.height)
   guess(tab, spot_at(80))
   expect heading(tab) == "Off course. 5,680 m off, for 0 points"
-  expect tab.has_text(css(".lesson"), "In the sketch, summit 2 is left of 1.")
+  expect tab.has_text(css(".clue"), "In the sketch, summit 2 is left of 1.")
   expect_playable(tab, screen)
   if screen == large_phone {
-    expect out_of_sight(tab, screen, ["#result", ".lesson"]) == []
+    expect out_of_sight(tab, screen, ["#result", ".clue"]) == []
   }
 
   expect_readable(tab, screen)
@@ -149,7 +149,7 @@ test "clues of every length can be read under a result that counts a second look
       tab.resize(screen.width, screen.height)
       expect_playable(tab, screen)
       if screen == large_phone {
-        expect out_of_sight(tab, screen, ["#result", ".lesson"]) == []
+        expect out_of_sight(tab, screen, ["#result", ".clue"]) == []
       }
 
       expect_readable(tab, screen)

@@ -60,7 +60,7 @@ test "a false note leaves the true spot hatched, and a clue about a hidden summi
   anchor_at(tab, 240)
   expect heading(tab) == "In the right waters. 1,300 m off, for 54 points"
   expect verdicts(tab) == ["3 left of 2: true (3 was hidden)", "2 in front of 1: false"]
-  expect tab.has_text(css(".lesson"), "nearer ground hides") and red_lines(tab) == []
+  expect tab.has_text(css(".clue"), "nearer ground hides") and red_lines(tab) == []
   expect not is_clear(tab, spot_at(215)) and is_clear(tab, spot_at(239))
 }
 
@@ -86,7 +86,7 @@ test "the clue's line is ruled in red, with or without notes" {
   expect red_lines(tab) == []
   tab.click("Drop anchor")
   expect heading(tab) == "Off course. 4,050 m off, for 0 points"
-  expect tab.has_text(css(".lesson"), "In the sketch, summit 2 is left of 1.")
+  expect tab.has_text(css(".clue"), "In the sketch, summit 2 is left of 1.")
   expect red_lines(tab) == [(1, 2)]
   expect is_clear(tab, spot_at(215)) and is_clear(tab, spot_at(300)) == not has_note
   expect verdicts(tab).size == (if has_note { 1 } else { 0 })
@@ -102,7 +102,7 @@ test "a gap clue has no red line where that would lead away from the true spot" 
   tab = follow_link(1288)
   guess(tab, spot)
   expect heading(tab).ends_with("for {points} points")
-  expect tab.has_text(css(".lesson"), "in the sketch than from your guess{ending}")
+  expect tab.has_text(css(".clue"), "in the sketch than from your guess{ending}")
   summits = puzzle_for(1288, :first).island.summits
   expect is_ruled(tab, summits[1], summits[2], is_red: true) == has_line
 }

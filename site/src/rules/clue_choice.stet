@@ -1,5 +1,5 @@
 // Picks one clue that tells the sketch from the view at a guess, for the player to use next time.
-import ./clue {
+import ./clue_spec {
   Advice, Clue, Views, the_plainest_clue_is_true, is_plainest, are_paired, is_search_for, is_true,
   from_line, has_moved_most, shows_in_both,
 }

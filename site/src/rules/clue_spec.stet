@@ -1,5 +1,5 @@
-// What each clue means. The claims in lesson.stet hold the game to this, so its figures are written
-// out here, and it shares no helpers with the code that picks a clue.
+// What each clue means. The claims in clue_choice.stet hold the game to this, so its figures are
+// written out here, and it shares no helpers with the code that picks a clue.
 import vectors { vec2 }
 import ./island { Island }
 import ./sighting { Sighting, sightings_from }
