@@ -7,7 +7,7 @@ import ./drawing/chart_marks
 import ./drawing/sheet { Sheet, keep_drawn }
 import ./game
 import ./presses
-import ./rules/clue_choice { line_in_lesson }
+import ./rules/clue_words { line_for }
 import ./rules/waters { Spot }
 
 pub type Maneuver = clockwise | counterclockwise | closer | farther | anchor
@@ -52,11 +52,7 @@ fn steer_toward(event: PointerEvent) {
 
 live tracing = Tracing(game.puzzle.island)
 
-live clue_line = if game.stage is :revealed(fix) {
-  line_in_lesson(game.puzzle.island, fix)
-} else {
-  none
-}
+live clue_line = if game.clue is some(clue) { line_for(clue, game.puzzle.island) } else { none }
 
 fn keep_rings_drawn(canvas: HTMLCanvasElement) {
   await keep_drawn(

@@ -1,5 +1,7 @@
 // What the page knows, and all the ways that it can change.
 import ./frames { each_frame, eased, is_motion_reduced }
+import ./rules/clue_choice { clue_for }
+import ./rules/clue_spec { Clue }
 import ./rules/itinerary { Leg, VoyageNumber, puzzle_for }
 import ./rules/note { Note }
 import ./rules/notes { Notes }
@@ -70,6 +72,9 @@ pub live sightings: List<Sighting> = if @is_exploring and @boat is some(boat) {
 } else {
   []
 }
+
+// The reveal's words and the chart's red line both tell of this one clue.
+pub live clue: Clue? = if @stage is :revealed(fix) { clue_for(@puzzle.island, fix) } else { none }
 
 pub live can_note = @stage is :practice | :guessing
 pub live notes: Notes = @trip?.notes_on(@island_id.leg) else @practice_notes

@@ -1,7 +1,8 @@
 // What a player can see of the reveal on a small screen.
 import test_tabs { BrowserTab, css }
 import ./rules/itinerary { VoyageNumber, puzzle_for }
-import ./rules/clue_choice { lesson_for }
+import ./rules/clue_choice { clue_for }
+import ./rules/clue_words { words_for }
 import ./rules/shapes { spot_at }
 import ./rules/voyage { Fix }
 import ./steps { at_island, resume, caption, follow_link, guess, place_boat, wait_for_frame }
@@ -70,7 +71,7 @@ pub fn varied_fixes(number: VoyageNumber) -> List<Fix> {
   for degrees in 0..360 by 2 {
     for range in 2600..=3400 by 100 {
       fix = Fix { guess: spot_at(degrees, range: range), answer: puzzle.answer, looks: 2 }
-      fixes[lesson_for(puzzle.island, fix).size] = fix
+      fixes[words_for(clue_for(puzzle.island, fix)).size] = fix
     }
   }
 

@@ -4,7 +4,7 @@ import icons { Icon }
 import ./game
 import ./logbook { Logbook }
 import ./presses { WaryButton }
-import ./rules/clue_choice { lesson_for }
+import ./rules/clue_words { words_for }
 import ./rules/skyline { likeness, skyline_from }
 import ./rules/voyage { Fix, bullseye, most_looks, second_look_cost }
 import ./rules/waters { Spot, arrived }
@@ -66,7 +66,7 @@ pub view Reveal(fix: Fix) {
     "for {fix.points().with_noun("point", "points")}"
     if fix.looks == most_looks { <small>" with −{second_look_cost} for looking again"</small> }
   </h2>
-  <p class="clue">{lesson_for(game.puzzle.island, fix)}</p>
+  if game.clue is some(clue) { <p class="clue">{words_for(clue)}</p> }
   <div class="comparison">
     if not fix.notes.list.is_empty() { <Verdicts fix={fix}/> }
     <Passage/>

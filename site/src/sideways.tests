@@ -88,9 +88,7 @@ test "the result and a long clue are in sight at 844 by 390, and can be reached 
   expect heading(tab) == "Off course. 5,680 m off, for 0 points"
   expect tab.has_text(css(".clue"), "In the sketch, summit 2 is left of 1.")
   expect_playable(tab, screen)
-  if screen == large_phone {
-    expect out_of_sight(tab, screen, ["#result", ".clue"]) == []
-  }
+  if screen == large_phone { expect out_of_sight(tab, screen, ["#result", ".clue"]) == [] }
 
   expect_readable(tab, screen)
 }
@@ -148,9 +146,7 @@ test "clues of every length can be read under a result that counts a second look
     for screen in [large_phone, small_phone] {
       tab.resize(screen.width, screen.height)
       expect_playable(tab, screen)
-      if screen == large_phone {
-        expect out_of_sight(tab, screen, ["#result", ".clue"]) == []
-      }
+      if screen == large_phone { expect out_of_sight(tab, screen, ["#result", ".clue"]) == [] }
 
       expect_readable(tab, screen)
     }

@@ -1,9 +1,10 @@
 // Picks one clue that tells the sketch from the view at a guess, for the player to use next time.
+// clue_spec.stet says what each clue means, and clue_words.stet how it's told.
 import ./clue_spec {
   Advice, Clue, Views, the_plainest_clue_is_true, is_plainest, are_paired, is_search_for, is_true,
   from_line, has_moved_most, shows_in_both,
 }
-import ./island { Island, Summit }
+import ./island { Island }
 import ./sight { field_of_view }
 import ./sighting { Sighting }
 import ./voyage { Fix, bullseye }
@@ -24,23 +25,11 @@ const hair = 1e-9
 // The numbers of two summits that show in both views, as they stand in the sketch.
 data Pair { left: Int, right: Int }
 
-pub fn lesson_for(island: Island, fix: Fix) -> Text { words_for(clue_for(Views(island, fix))) }
+pub fn clue_for(island: Island, fix: Fix) -> Clue {
+  claim is_plainest(result, Views(island, fix))
+  claim is_true(result, Views(island, fix))
 
-// The two summits, if the lesson speaks of the line through them.
-pub fn line_in_lesson(island: Island, fix: Fix) -> (Summit, Summit)? {
-  match clue_for(Views(island, fix)) {
-    :swapped(left, right)
-      | :farther_apart(left, right, :line)
-      | :closer_together(left, right, :line) =>
-        (island.summits[left - 1], island.summits[right - 1])
-    else => none
-  }
-}
-
-fn clue_for(views: Views) -> Clue {
-  claim is_plainest(result, views)
-  claim is_true(result, views)
-
+  views = Views(island, fix)
   if views.fix.meters_off() <= bullseye { return :spot_on }
   clue = range_clue(views.fix)
     else order_clue(views)
@@ -187,50 +176,4 @@ fn shift_clue(views: Views) -> Clue? {
   number = try moved.max_by(it => shift(views, it))
   is_left = views.sketch[number - 1].across < views.guess[number - 1].across
   if is_left { :farther_left(number) } else { :farther_right(number) }
-}
-
-fn words_for(clue: Clue) -> Text {
-  match clue {
-    :spot_on => "You read the rings like a surveyor."
-    :closer_in => size_words("looms larger", "closer in")
-    :farther_out => size_words("is smaller", "farther out")
-    :swapped(left, right) =>
-      "In the sketch, summit {left} is left of {right}. From your guess it's "
-        + "on the right, so you were on the wrong side of the line through them."
-    :hidden_in_sketch(number) =>
-      "In the sketch, nearer ground hides summit {number}. From your guess it can be seen."
-    :hidden_from_guess(number) =>
-      "Summit {number} can be seen in the sketch. From your guess, nearer ground hides it."
-    :farther_apart(left, right, advice) =>
-      gap_words(left, right, advice, "farther apart", "nearer to")
-    :closer_together(left, right, advice) =>
-      gap_words(left, right, advice, "closer together", "farther from")
-    :taller(number) => height_words(number, "taller", "nearer to")
-    :lower(number) => height_words(number, "lower", "farther from")
-    :farther_left(number) => shift_words(number, "left")
-    :farther_right(number) => shift_words(number, "right")
-    :much_the_same => "The summits stand much the same from both spots, "
-      + "so the clue was in the slopes below them."
-  }
-}
-
-fn size_words(how: Str, place: Str) -> Text {
-  "You had the right side, but the island {how} in the sketch, so the sailor was {place}."
-}
-
-fn gap_words(left: Int, right: Int, advice: Advice, how: Str, place: Str) -> Text {
-  opening = "Summits {left} and {right} are {how} in the sketch than from your guess"
-  match advice {
-    :line => "{opening}. A gap closes as you near the line through them."
-    :distance => "{opening}, so the sailor was {place} the pair."
-  }
-}
-
-fn height_words(number: Int, how: Str, place: Str) -> Text {
-  "Summit {number} looks {how} in the sketch than from your guess, so the sailor was {place} it."
-}
-
-fn shift_words(number: Int, side: Str) -> Text {
-  "Summit {number} stands farther {side} in the sketch than from your guess. "
-    + "The view always faces the middle of the island."
 }

@@ -1,4 +1,5 @@
 import random
+import ./clue_words { words_for }
 import ./eruption { erupt }
 import ./itinerary { Leg, VoyageNumber, puzzle_for }
 import ./shapes { Cone, island_of, spot_at, twin_peaks }
@@ -6,64 +7,71 @@ import ./sighting { sightings_from }
 import ./truths { true_clues }
 import ./waters { Spot }
 
-fn lesson(guess: Spot, answer: Spot) -> Text {
-  lesson_for(twin_peaks(), Fix { guess, answer, looks: 1 })
+// The words of the clue that a guess gets.
+fn told(island: Island, fix: Fix) -> Text { words_for(clue_for(island, fix)) }
+
+fn told_on_peaks(guess: Spot, answer: Spot) -> Text {
+  told(twin_peaks(), Fix { guess, answer, looks: 1 })
 }
 
-expect lesson(spot_at(181), spot_at(180)) == "You read the rings like a surveyor."
+expect told_on_peaks(spot_at(181), spot_at(180)) == "You read the rings like a surveyor."
 
 test "a guess on the right bearing is told about the island's size" {
-  expect lesson(spot_at(180, range: 3400), spot_at(180)).ends_with("closer in.")
-  expect lesson(spot_at(180, range: 2600), spot_at(180)).ends_with("farther out.")
+  expect told_on_peaks(spot_at(180, range: 3400), spot_at(180)).ends_with("closer in.")
+  expect told_on_peaks(spot_at(180, range: 2600), spot_at(180)).ends_with("farther out.")
 }
 
 test "a guess on the far side is told about the summits' order" {
-  expect lesson(spot_at(0), spot_at(180)).starts_with("In the sketch, summit 1 is left of 2.")
-  expect lesson(spot_at(180), spot_at(0)).starts_with("In the sketch, summit 2 is left of 1.")
+  expect told_on_peaks(spot_at(0), spot_at(180))
+    .starts_with("In the sketch, summit 1 is left of 2.")
+  expect told_on_peaks(spot_at(180), spot_at(0))
+    .starts_with("In the sketch, summit 2 is left of 1.")
 }
 
 test "a summit that shows in only one of the views is pointed out" {
-  expect lesson(spot_at(200), spot_at(270))
+  expect told_on_peaks(spot_at(200), spot_at(270))
     .starts_with("In the sketch, nearer ground hides summit 2.")
-  expect lesson(spot_at(270), spot_at(200)).starts_with("Summit 2 can be seen in the sketch.")
+  expect told_on_peaks(spot_at(270), spot_at(200))
+    .starts_with("Summit 2 can be seen in the sketch.")
 }
 
 // From this guess, summit 1 is the nearest peak and fills the middle of the view.
 test "a summit that's in plain view isn't said to be hidden by its own shoulder" {
   puzzle = puzzle_for(122, :fourth)
   fix = Fix { guess: spot_at(320), answer: puzzle.answer, looks: 1 }
-  expect not lesson_for(puzzle.island, fix).starts_with("Summit 1 can be seen in the sketch.")
+  expect not told(puzzle.island, fix).starts_with("Summit 1 can be seen in the sketch.")
   expect not sightings_from(puzzle.island, fix.guess)[0].is_hidden()
 }
 
 test "with the order right, the clue is the gap" {
-  expect lesson(spot_at(120), spot_at(180)).starts_with("Summits 1 and 2 are farther apart")
-  expect lesson(spot_at(180), spot_at(120)).starts_with("Summits 1 and 2 are closer together")
+  expect told_on_peaks(spot_at(120), spot_at(180)).starts_with("Summits 1 and 2 are farther apart")
+  expect told_on_peaks(spot_at(180), spot_at(120))
+    .starts_with("Summits 1 and 2 are closer together")
 }
 
 test "two summits that are exactly in line in the sketch still have a gap to compare" {
-  expect lesson(spot_at(each(70, 80, 100)), spot_at(90))
+  expect told_on_peaks(spot_at(each(70, 80, 100)), spot_at(90))
     .starts_with("Summits 1 and 2 are closer together")
 }
 
 test "with one summit, only the slopes are left" {
   fix = Fix { guess: spot_at(0), answer: spot_at(90), looks: 1 }
-  expect lesson_for(island_of([Cone { height: 500.0 }]), fix).contains("the slopes")
+  expect told(island_of([Cone { height: 500.0 }]), fix).contains("the slopes")
 }
 
-fn lesson_at(number: VoyageNumber, leg: Leg, guess: Spot) -> (Int, Text) {
+fn told_at(number: VoyageNumber, leg: Leg, guess: Spot) -> (Int, Text) {
   puzzle = puzzle_for(number, leg)
   fix = Fix { guess, answer: puzzle.answer, looks: 1 }
-  (fix.meters_off(), lesson_for(puzzle.island, fix))
+  (fix.meters_off(), told(puzzle.island, fix))
 }
 
 test "with nothing plainer, the clue is the summit whose look changes most" {
-  expect lesson_at(38, :first, spot_at(100))
+  expect told_at(38, :first, spot_at(100))
     == (
       5060,
       "Summit 2 looks taller in the sketch than from your guess, so the sailor was nearer to it.",
     )
-  expect lesson_at(1, :first, spot_at(270))
+  expect told_at(1, :first, spot_at(270))
     == (
       4060,
       "Summit 1 looks lower in the sketch than from your guess, so the sailor was farther from it.",
@@ -74,16 +82,16 @@ test "with nothing plainer, the clue is the summit whose look changes most" {
 // 1,537 m and 1,648 m from it.
 test "a gap clue only speaks of the line where that leads toward the true spot" {
   gap = "in the sketch than from your guess"
-  expect lesson_at(1288, :first, spot_at(227, range: 3400)).1
+  expect told_at(1288, :first, spot_at(227, range: 3400)).1
     == "Summits 2 and 3 are farther apart {gap}, so the sailor was nearer to the pair."
-  expect lesson_at(1288, :first, spot_at(213, range: 2600)).1
+  expect told_at(1288, :first, spot_at(213, range: 2600)).1
     == "Summits 2 and 3 are closer together {gap}, so the sailor was farther from the pair."
-  expect lesson_at(1288, :first, spot_at(210)).1
+  expect told_at(1288, :first, spot_at(210)).1
     == "Summits 2 and 3 are farther apart {gap}. A gap closes as you near the line through them."
 }
 
 test "summits that look alike from both spots still stand much the same" {
-  expect lesson_at(17, :first, spot_at(40))
+  expect told_at(17, :first, spot_at(40))
     == (
       260,
       "The summits stand much the same from both spots, so the clue was in the slopes below them.",
@@ -92,7 +100,7 @@ test "summits that look alike from both spots still stand much the same" {
 
 // Summit 1 has moved 8.2°. Summit 2 has moved more, but it's hidden.
 test "a summit that has plainly moved across the view isn't said to stand much the same" {
-  expect lesson_at(152, :second, Spot { bearing: 2525, range: 2600 })
+  expect told_at(152, :second, Spot { bearing: 2525, range: 2600 })
     == (
       2140,
       "Summit 1 stands farther left in the sketch than from your guess. "
@@ -102,23 +110,23 @@ test "a summit that has plainly moved across the view isn't said to stand much t
 
 // Summit 2 has moved 5.4°, and summit 1 has moved 5.2°.
 test "of two summits that have moved, the one that moved farther is named" {
-  (meters_off, words) = lesson_at(123, :first, spot_at(170, range: 3200))
+  (meters_off, words) = told_at(123, :first, spot_at(170, range: 3200))
   expect meters_off == 2230 and words.starts_with("Summit 2 stands farther right")
 }
 
 test "a summit that has moved 2.2° is named, and one that has moved 1.7° isn't" {
-  (meters_off, words) = lesson_at(6, :first, spot_at(275, range: 3200))
+  (meters_off, words) = told_at(6, :first, spot_at(275, range: 3200))
   expect meters_off == 1130 and words.starts_with("Summit 1 stands farther left")
-  expect lesson_at(6, :first, spot_at(275, range: 3400)).1.contains("much the same")
+  expect told_at(6, :first, spot_at(275, range: 3400)).1.contains("much the same")
 }
 
 test "a summit that looks exactly 1.1 times as tall is named, and one just under isn't" {
   island = island_of([Cone { height: 500.0 }])
   for degrees in 90..=270 {
     fix = Fix { guess: spot_at(degrees, range: 3300), answer: spot_at(0), looks: 1 }
-    expect lesson_for(island, fix).starts_with("Summit 1 looks taller")
+    expect told(island, fix).starts_with("Summit 1 looks taller")
     nearer = Fix { ..fix, guess: spot_at(degrees, range: 3299) }
-    expect lesson_for(island, nearer).contains("much the same")
+    expect told(island, nearer).contains("much the same")
   }
 }
 
@@ -129,8 +137,8 @@ test "if two summits' looks change equally, the lower number is named" {
     (east, west) = (spot_at(180 - aside), spot_at(180 + aside))
     from_east = Fix { guess: east, answer: west, looks: 1 }
     from_west = Fix { guess: west, answer: east, looks: 1 }
-    expect lesson_for(island, from_east).starts_with("Summit 1 looks taller")
-    expect lesson_for(island, from_west).starts_with("Summit 1 looks lower")
+    expect told(island, from_east).starts_with("Summit 1 looks taller")
+    expect told(island, from_west).starts_with("Summit 1 looks lower")
   }
 }
 
@@ -147,8 +155,8 @@ test "if two summits have moved equally far, the lower number is named" {
     west = Spot { bearing: 1800 + tenths, range: 3000 }
     from_east = Fix { guess: east, answer: west, looks: 1 }
     from_west = Fix { guess: west, answer: east, looks: 1 }
-    expect lesson_for(island, from_east).starts_with("Summit 1 stands farther right")
-    expect lesson_for(island, from_west).starts_with("Summit 1 stands farther left")
+    expect told(island, from_east).starts_with("Summit 1 stands farther right")
+    expect told(island, from_west).starts_with("Summit 1 stands farther left")
   }
 }
 
@@ -164,7 +172,7 @@ test "whatever a clue says is true of the two views" {
     answer = Spot { bearing: rng.below(3600), range: 2600 + rng.below(801) }
     bearing = (answer.bearing + rng.below(2 * spread) - spread).floor_mod(3600)
     fix = Fix { guess: Spot { bearing, range: 2600 + rng.below(801) }, answer, looks: 1 }
-    clue = lesson_for(island, fix)
+    clue = told(island, fix)
     if not true_clues(island, fix).any(it => clue.starts_with(it)) { untrue.push((clue, fix)) }
   }
 
@@ -182,21 +190,8 @@ test "a gap clue doesn't speak of a line that's as far from the guess as from th
     (east, west) = (spot_at(180 - aside), spot_at(180 + aside))
     from_east = Fix { guess: east, answer: west, looks: 1 }
     from_west = Fix { guess: west, answer: east, looks: 1 }
-    expect lesson_for(island, from_east).ends_with("so the sailor was farther from the pair.")
-    expect lesson_for(island, from_west).ends_with("so the sailor was nearer to the pair.")
-  }
-}
-
-test "a line is ruled just if the clue speaks of one, through the two summits that it names" {
-  puzzle = puzzle_for(7, each(Leg.first, Leg.fifth))
-  for degrees in 0..360 by 2 {
-    fix = Fix { guess: spot_at(degrees), answer: puzzle.answer, looks: 1 }
-    clue = lesson_for(puzzle.island, fix)
-    line = line_in_lesson(puzzle.island, fix)
-    expect (line is not none) == clue.contains("the line through them")
-    (left, right) = line else continue
-    expect clue.starts_with("In the sketch, summit {left.number} is left of {right.number}.")
-      or clue.starts_with("Summits {left.number} and {right.number} are")
+    expect told(island, from_east).ends_with("so the sailor was farther from the pair.")
+    expect told(island, from_west).ends_with("so the sailor was nearer to the pair.")
   }
 }
 
@@ -208,49 +203,7 @@ test "whatever a clue says is true from all round an island of one or two summit
   answer = Spot { bearing: rng.below(3600), range: 2600 + rng.below(801) }
   for degrees in 0..360 {
     fix = Fix { guess: spot_at(degrees, range: 2600 + rng.below(801)), answer, looks: 1 }
-    clue = lesson_for(island, fix)
+    clue = told(island, fix)
     expect true_clues(island, fix).any(it => clue.starts_with(it))
   }
-}
-
-// The proofs stop at the choice of clue, so each one's words are read back in full.
-test "each clue has its own words, with its summits in the right places" {
-  expect words_for(:spot_on) == "You read the rings like a surveyor."
-  expect words_for(:closer_in)
-    == "You had the right side, but the island looms larger in the sketch, "
-      + "so the sailor was closer in."
-  expect words_for(:farther_out)
-    == "You had the right side, but the island is smaller in the sketch, "
-      + "so the sailor was farther out."
-  expect words_for(:swapped(5, 2))
-    == "In the sketch, summit 5 is left of 2. From your guess it's on the right, "
-      + "so you were on the wrong side of the line through them."
-  expect words_for(:hidden_in_sketch(3))
-    == "In the sketch, nearer ground hides summit 3. From your guess it can be seen."
-  expect words_for(:hidden_from_guess(4))
-    == "Summit 4 can be seen in the sketch. From your guess, nearer ground hides it."
-  expect words_for(:farther_apart(6, 1, :line))
-    == "Summits 6 and 1 are farther apart in the sketch than from your guess. "
-      + "A gap closes as you near the line through them."
-  expect words_for(:closer_together(2, 3, :line))
-    == "Summits 2 and 3 are closer together in the sketch than from your "
-      + "guess. A gap closes as you near the line through them."
-  expect words_for(:farther_apart(6, 1, :distance))
-    == "Summits 6 and 1 are farther apart in the sketch than from your guess, "
-      + "so the sailor was nearer to the pair."
-  expect words_for(:closer_together(2, 3, :distance))
-    == "Summits 2 and 3 are closer together in the sketch than from your guess, "
-      + "so the sailor was farther from the pair."
-  expect words_for(:taller(2))
-    == "Summit 2 looks taller in the sketch than from your guess, so the sailor was nearer to it."
-  expect words_for(:lower(5))
-    == "Summit 5 looks lower in the sketch than from your guess, so the sailor was farther from it."
-  expect words_for(:farther_left(3))
-    == "Summit 3 stands farther left in the sketch than from your guess. "
-      + "The view always faces the middle of the island."
-  expect words_for(:farther_right(2))
-    == "Summit 2 stands farther right in the sketch than from your guess. "
-      + "The view always faces the middle of the island."
-  expect words_for(:much_the_same)
-    == "The summits stand much the same from both spots, so the clue was in the slopes below them."
 }
