@@ -7,6 +7,7 @@ import ./clue_spec {
 import ./island { Island }
 import ./sight { field_of_view }
 import ./sighting { Sighting }
+import ./ties { hair, to_nine_places }
 import ./voyage { Fix, bullseye }
 import ./waters { Spot }
 
@@ -18,9 +19,6 @@ const plainly_taller = 1.1
 
 // A summit has plainly moved if its two places in the view are at least this many degrees apart.
 const plainly_moved = 2.0
-
-// Meters that differ by less than this are equal, so that a float's last digits can't break a tie.
-const hair = 1e-9
 
 // The numbers of two summits that show in both views, as they stand in the sketch.
 data Pair { left: Int, right: Int }
@@ -131,9 +129,6 @@ fn Pair.meters_to_line(self, views: Views, spot: Spot) -> F64 {
 fn advice_for(from_wider: F64, from_narrower: F64) -> Advice {
   if from_wider - from_narrower > hair { :line } else { :distance }
 }
-
-// This keeps a float's last digits from breaking a tie, or putting an exact limit out of reach.
-fn to_nine_places(measure: F64) -> F64 { (measure * 1e9).round() / 1e9 }
 
 // The taller of a summit's two looks, over the lower.
 fn height_ratio(views: Views, number: Int) -> F64 {

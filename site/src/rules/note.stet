@@ -3,14 +3,11 @@ import json { Json }
 import ./island { Island, Summit }
 import ./sight { across_of, field_of_view }
 import ./sighting { sightings_from }
+import ./ties { hair }
 import ./waters { Spot }
 
 // One summit is only in front of another if they stand at most this many degrees apart.
 pub const in_line = 3.0
-
-// Degrees or meters that differ by less than this are equal, so that a float's last digits can't
-// break a tie.
-const hair = 1e-9
 
 pub table Relation | words: Str {
   left_of          | "left of"
