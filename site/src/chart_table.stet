@@ -20,22 +20,12 @@ pub const helm_keys = [
   Command { id: Maneuver.anchor, label: "Drop anchor", keys: "enter" },
 ]
 
-// A second press this soon after the first is taken for a slip.
-const double_press = 500ms
-
-// Gives the chart the focus, so that the arrow keys are ready. While this runs, an Enter is still
-// meant for the button that was pressed, unless the player steers first.
-pub action take_the_helm() {
-  restart if running
-
-  Window.focus("chart")
-  await sleep(double_press)
-}
+// Readies the arrow keys.
+pub fn focus_chart() { Window.focus("chart") }
 
 fn carry_out(maneuver: Maneuver, press: KeyEvent) {
-  is_slip = press.repeat or take_the_helm.running or not presses.were_shown_at(press.time_stamp)
-  if maneuver == :anchor and is_slip { return }
-  take_the_helm.stop()
+  if maneuver == :anchor and not presses.is_meant(press) { return }
+  presses.rule_out_a_double()
   match maneuver {
     :clockwise => game.nudge(clockwise: 25)
     :counterclockwise => game.nudge(clockwise: -25)
@@ -46,7 +36,7 @@ fn carry_out(maneuver: Maneuver, press: KeyEvent) {
 }
 
 fn steer_toward(event: PointerEvent) {
-  take_the_helm.stop()
+  presses.rule_out_a_double()
   game.steer_to(Spot.nearest_to(point_at(event.x / event.width, event.y / event.height)))
 }
 

@@ -3,6 +3,7 @@ import icons { Icon }
 import widgets/shortcuts { Command }
 import ./drawing/badge { badge_color }
 import ./game
+import ./presses
 import ./rules/island { Summit }
 import ./rules/note { Note, Relation }
 
@@ -67,7 +68,7 @@ var listener = shortcuts.Listener()
 
 // These keys work wherever the focus is, since a glimpse leaves no time to move it.
 pub fn hear_key(event: KeyEvent) {
-  if not game.can_note or event.repeat { return }
+  if not game.can_note or presses.is_held(event) { return }
   stroke = @listener.press(event, @summit_keys + note_keys) else return
   match stroke {
     :summit(summit) => choose_summit(summit)

@@ -56,7 +56,8 @@ view Welcome() {
 
 fn look() {
   game.look()
-  chart_table.take_the_helm()
+  chart_table.focus_chart()
+  presses.beware_of_a_double()
 }
 
 view Approach() {
