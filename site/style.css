@@ -234,6 +234,7 @@ dialog h2 { font-size: 1.5rem; outline: none }
   .orders > h2 { font-size: 1.15rem }
   dialog { padding: 1rem }
 
+  /* src/reading.stet offers "More to read" while a reveal's words run past the top of this row. */
   .orders > .row {
     position: fixed;
     inset: auto 0 0;
@@ -340,7 +341,8 @@ dialog h2 { font-size: 1.5rem; outline: none }
     padding-top: 0.4rem;
     background: var(--paper);
 
-    @media (min-height: 17rem) { position: sticky }
+    /* This flag tells src/reading.stet to scroll words only as far up as the view. */
+    @media (min-height: 17rem) { position: sticky; --view-stays-put: yes }
     @media (width < 46rem) { .layers { max-width: 15rem } }
   }
 
@@ -367,7 +369,9 @@ dialog h2 { font-size: 1.5rem; outline: none }
   .orders > h2 small, .passage, .likeness { font-size: 0.8rem }
   .verdicts { font-size: 0.8rem; line-height: 1.1 }
 
+  /* This flag tells src/reading.stet that words can be read down to the screen's edge. */
   .orders > .row {
+    --buttons-beside-words: yes;
     position: fixed;
     inset: auto 0.5rem 0.4rem auto;
     justify-content: center;

@@ -36,9 +36,6 @@ task stay_in_sight {
   // The player may be aiming at the chart as the fog closes, so nothing moves then.
   if game.stage == :guessing and not @is_glimpsing { return }
   await next_draw()
-
-  // A view that stays put is always in sight, but a reveal's first words could be under it.
-  if game.stage is :revealed(_) { Window.scroll("html", 0, 0) }
   Window.scroll_into_view("lookout")
 }
 

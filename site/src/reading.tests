@@ -20,7 +20,7 @@ fn in_sight(tab: BrowserTab, height: Int, parts: Str) -> List<Bool> {
   })
 }
 
-fn read_on(tab: BrowserTab) {
+fn press_more(tab: BrowserTab) {
   tab.tap("More to read")
   wait_for_frame()
 }
@@ -30,7 +30,7 @@ fn expect_to_read_all(tab: BrowserTab, height: Int, parts: Str) {
   var is_read = in_sight(tab, height, parts)
   while is_read.find(false) is some(first_unread) {
     expect tab.is_visible("More to read")
-    read_on(tab)
+    press_more(tab)
     shown = in_sight(tab, height, parts)
     expect shown[first_unread]
     is_read = List.filled_by(shown.size, i => is_read[i] or shown[i])
@@ -52,7 +52,7 @@ test "on a short sideways phone, one press shows the clue, and more show the ver
   wait_for_frame()
   expect tab.count(css(".verdicts li")) == note_count
   expect in_sight(tab, height, ".clue") == [false]
-  read_on(tab)
+  press_more(tab)
   expect in_sight(tab, height, ".clue") == [true]
   expect_to_read_all(tab, height, last_words)
 }

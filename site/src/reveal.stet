@@ -1,9 +1,9 @@
 // What the player is told once their guess is in.
-import browser
 import icons { Icon }
 import ./game
 import ./logbook { Logbook }
 import ./presses { WaryButton }
+import ./reading { MoreToRead }
 import ./rules/clue_words { words_for }
 import ./rules/skyline { likeness, skyline_from }
 import ./rules/voyage { Fix, bullseye, most_looks, second_look_cost }
@@ -18,48 +18,8 @@ fn how_close(meters_off: Int) -> Str {
   }
 }
 
-fn element_for(selector: Str) -> Element {
-  document.query_selector(selector) else panic("a reveal has all its parts")
-}
-
-// The words can be read down to here. On a phone held sideways, the buttons are beside them, and
-// they run to the screen's edge.
-fn fold() -> F64 {
-  words = element_for(".comparison").get_bounding_client_rect()
-  row = element_for(".orders > .row").get_bounding_client_rect()
-  if row.left >= words.right { F64(window.inner_height) } else { row.top }
-}
-
-// The first of the words that run past the fold.
-fn first_unread() -> DOMRect? {
-  bottom = fold()
-  document.query_selector_all("#result, .clue, .verdicts li, .passage, .likeness")
-    .map(part => part.get_bounding_client_rect())
-    .first_where(box => box.bottom > bottom)
-}
-
-// Brings the first unread words to the top of the screen, or up to the view if that stays put.
-fn read_on() {
-  unread = first_unread() else return
-  lookout = element_for("#lookout")
-  stays_put = window.get_computed_style(lookout).get_property_value("position") == "sticky"
-  top = if stays_put { lookout.get_bounding_client_rect().height } else { 0.0 }
-  distance = (unread.top - top).floor()
-
-  // If they're already there, they're too long to fit. Half of the room at a time skips no line.
-  window.scroll_by(0, if distance > 0.0 { distance } else { (fold() - top) / 2.0 })
-}
-
+// Any words that are added here belong in reading.stet's list too.
 pub view Reveal(fix: Fix) {
-  var has_more_to_read = false
-
-  task watch_the_fold {
-    loop {
-      _ = await Window.next_frame()
-      @has_more_to_read = first_unread() is not none
-    }
-  }
-
   // The heading takes the focus, and not the button, so a second Enter can't skip the reveal.
   <h2 id="result" tabindex="-1" autofocus>
     "{how_close(fix.meters_off())} {fix.meters_off().with_commas()} m off, "
@@ -80,11 +40,7 @@ pub view Reveal(fix: Fix) {
     </button>
 
     // This comes last, so that when it goes, the way on doesn't slide under the player's finger.
-    if @has_more_to_read {
-      <button class="more" on.click={read_on()}>
-        "More to read"<Icon name={icons.arrow_down}/>
-      </button>
-    }
+    <MoreToRead/>
   </div>
 }
 
