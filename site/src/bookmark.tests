@@ -1,14 +1,14 @@
 import json
 import random
 import test_tabs { BrowserTab, css, open_blank_tab, wait }
+import ./rules/fixtures { just_off, notes_on }
 import ./rules/itinerary { VoyageNumber, puzzle_for }
 import ./rules/locker { Locker }
-import ./rules/notes { notes_on }
 import ./rules/shapes { spot_at }
 import ./rules/voyage { Voyage }
 import ./steps {
-  follow_link, place_boat, caption, guess, heading, just_off, look_again, open_game, shows_land,
-  listed_notes, press_keys, shows_view_from, start_voyage, tally, today,
+  caption, follow_link, guess, heading, listed_notes, look_again, open_game, place_boat, press_keys,
+  shows_land, shows_view_from, start_voyage, tally, today,
 }
 
 with test_tabs

@@ -1,9 +1,9 @@
 import test_tabs { BrowserTab, css, role, wait }
+import ./rules/fixtures { just_off }
 import ./rules/itinerary { Leg, island_name, puzzle_for }
 import ./rules/voyage { points_for }
 import ./steps {
-  resume, guess, heading, just_off, look_again, place_boat, shows_view_from, start_voyage, tally,
-  today,
+  guess, heading, look_again, place_boat, resume, shows_view_from, start_voyage, tally, today,
 }
 
 with test_tabs

@@ -1,4 +1,4 @@
-import test_tabs { BrowserTab, css, open_blank_tab, wait }
+import test_tabs { open_blank_tab, wait }
 import ./rules/itinerary { puzzle_for }
 import ./rules/shapes { spot_at }
 import ./steps { caption, has_pin, open_game, place_boat, shows_view_from, wait_for_frame }

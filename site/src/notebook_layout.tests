@@ -1,11 +1,12 @@
 // What a player can see while making notes, and of their verdicts.
 import test_tabs { BoundingBox, BrowserTab, css, wait }
+import ./rules/fixtures { at_island }
 import ./rules/shapes { spot_at }
 import ./ruling { is_clear }
 import ./steam { steams_at }
 import ./steps {
-  at_island, buttons_for, caption, heading, listed_notes, look_again, make_notes, open_game,
-  place_boat, press_keys, resume, verdicts, wait_for_frame,
+  buttons_for, caption, heading, listed_notes, look_again, make_notes, open_game, place_boat,
+  press_keys, resume, verdicts, wait_for_frame,
 }
 
 with test_tabs

@@ -1,9 +1,10 @@
-import test_tabs { BrowserTab, css, role, wait }
+import test_tabs { css, role, wait }
+import ./rules/fixtures { just_off }
 import ./rules/itinerary { puzzle_for }
 import ./rules/shapes { spot_at }
 import ./steps {
-  at_island, open_game, resume, caption, chart_color, guess, has_pin, heading, just_off, look_again,
-  place_boat, shows_land, shows_view_from, start_voyage, tally, today, wait_for_frame,
+  caption, chart_color, guess, has_pin, heading, look_again, place_boat, shows_land,
+  shows_view_from, start_voyage, tally, today, wait_for_frame,
 }
 
 with test_tabs

@@ -1,11 +1,8 @@
 // What a player can see of the reveal on a small screen.
 import test_tabs { BrowserTab, css }
-import ./rules/itinerary { VoyageNumber, puzzle_for }
-import ./rules/clue_choice { clue_for }
-import ./rules/clue_words { words_for }
+import ./rules/fixtures { at_island, varied_fixes }
 import ./rules/shapes { spot_at }
-import ./rules/voyage { Fix }
-import ./steps { at_island, resume, caption, follow_link, guess, place_boat, wait_for_frame }
+import ./steps { caption, follow_link, guess, place_boat, resume, wait_for_frame }
 
 with test_tabs
 
@@ -62,20 +59,6 @@ test "at 390 by 800, the reveal is in sight even if the player had scrolled befo
   tab.click("Drop anchor")
   wait_for_frame()
   expect_whole_reveal(tab)
-}
-
-// Tries guesses all round an island, and keeps one for each length of clue that they get.
-pub fn varied_fixes(number: VoyageNumber) -> List<Fix> {
-  puzzle = puzzle_for(number, :fifth)
-  var fixes = Map<Int, Fix>()
-  for degrees in 0..360 by 2 {
-    for range in 2600..=3400 by 100 {
-      fix = Fix { guess: spot_at(degrees, range: range), answer: puzzle.answer, looks: 2 }
-      fixes[words_for(clue_for(puzzle.island, fix)).size] = fix
-    }
-  }
-
-  fixes.values()
 }
 
 test "at 390 by 800, clues of every length fit under a result that counts a second look" {

@@ -1,9 +1,8 @@
 // A held or a doubled Enter. A page test can't date a press, so early ones are tried in test/.
 import test_tabs { BrowserTab, wait }
+import ./rules/fixtures { at_island }
 import ./rules/shapes { spot_at }
-import ./steps {
-  at_island, heading, look_again, open_game, place_boat, resume, shows_land, start_voyage,
-}
+import ./steps { heading, look_again, open_game, place_boat, resume, shows_land, start_voyage }
 
 with test_tabs
 

@@ -1,10 +1,10 @@
 // Reading a reveal to its end by "More to read".
 import random
 import test_tabs { BrowserTab, css }
+import ./rules/fixtures { at_island, notes_on }
 import ./rules/itinerary { Leg, puzzle_for }
-import ./rules/notes { notes_on }
 import ./rules/shapes { spot_at }
-import ./steps { at_island, guess, make_notes, place_boat, press_keys, resume, wait_for_frame }
+import ./steps { guess, make_notes, place_boat, press_keys, resume, wait_for_frame }
 
 with test_tabs
 

@@ -1,12 +1,13 @@
 import test_tabs { BrowserTab, css, wait }
+import ./rules/fixtures { at_island }
 import ./rules/itinerary { puzzle_for }
 import ./rules/shapes { spot_at }
+import ./rules/truths { modeled_skyline }
 import ./rules/voyage { Voyage }
 import ./rules/waters { Spot }
 import ./steps {
-  at_island, resume, badge_colors, caption, chart_color, follow_link, guess, has_pin, heading, hex,
-  modeled_skyline, open_game, place_boat, shows_view_from, start_voyage, tally, today,
-  wait_for_frame,
+  badge_colors, caption, chart_color, follow_link, guess, has_pin, heading, hex, open_game,
+  place_boat, resume, shows_view_from, start_voyage, tally, today, wait_for_frame,
 }
 
 with test_tabs

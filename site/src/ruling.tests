@@ -4,9 +4,10 @@ import test_tabs { BrowserTab, css }
 import vectors { vec2 }
 import ./figures { Badge, badge_at }
 import ./notebook { look_at_38 }
+import ./rules/fixtures { at_island, every_note }
 import ./rules/island { Summit }
 import ./rules/itinerary { puzzle_for }
-import ./rules/note { Note, every_note }
+import ./rules/note { Note }
 import ./rules/notes { Notes }
 import ./rules/shapes { spot_at }
 import ./rules/terrain { Point }
@@ -14,8 +15,7 @@ import ./rules/truths { bears_out }
 import ./rules/voyage { Voyage }
 import ./rules/waters { Spot }
 import ./steps {
-  at_island, badge_colors, chart_color, chart_pixel, hex, make_notes, press_keys, resume,
-  wait_for_frame,
+  badge_colors, chart_color, chart_pixel, hex, make_notes, press_keys, resume, wait_for_frame,
 }
 
 with test_tabs

@@ -1,10 +1,8 @@
 // What a player can see on a phone that's held sideways.
 import test_tabs { BoundingBox, BrowserTab, css, wait }
-import ./phone { varied_fixes }
+import ./rules/fixtures { at_island, varied_fixes }
 import ./rules/shapes { spot_at }
-import ./steps {
-  at_island, guess, heading, look_again, open_game, place_boat, resume, wait_for_frame,
-}
+import ./steps { guess, heading, look_again, open_game, place_boat, resume, wait_for_frame }
 
 with test_tabs
 

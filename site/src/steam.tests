@@ -1,11 +1,12 @@
 // The steam that a second look raises on a cooled island.
 import test_tabs { BrowserTab, css, open_blank_tab, wait }
+import ./rules/fixtures { at_island }
 import ./rules/itinerary { Leg, VoyageNumber, island_name, puzzle_for }
 import ./rules/shapes { spot_at }
 import ./rules/waters { Spot, along }
 import ./steps {
-  at_island, caption, follow_link, heading, look_again, place_boat, resume, shows_land,
-  shows_view_from, view_pixel, wait_for_frame,
+  caption, follow_link, heading, look_again, place_boat, resume, shows_land, shows_view_from,
+  view_pixel,
 }
 
 with test_tabs

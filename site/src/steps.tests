@@ -1,11 +1,9 @@
 // What the page tests share.
 import json
 import test_tabs { BrowserTab, TestColor, css, open_blank_tab, wait }
-import vectors { vec2 }
 import ./rules/island { Summit }
-import ./rules/itinerary { Leg, VoyageNumber }
-import ./rules/shapes { spot_at }
 import ./rules/terrain { Node, Terrain }
+import ./rules/truths { modeled_skyline }
 import ./rules/voyage { Voyage }
 import ./rules/waters { Spot }
 
@@ -71,21 +69,6 @@ pub fn shows_chart_of(tab: BrowserTab, terrain: Terrain) -> Bool {
   checked > 80 and checked - matched <= 5
 }
 
-// A plain model of the view, which shares nothing with the game's but the grid. It gives the height
-// of the skyline above the horizon, in widths of the view.
-pub fn modeled_skyline(terrain: Terrain, spot: Spot, across: F64) -> F64 {
-  bearing = (F64(spot.bearing) / 10.0).to_radians()
-  gaze = bearing + (180.0 + (across - 0.5) * 110.0).to_radians()
-  eye = vec2(bearing.sin(), bearing.cos()) * F64(spot.range)
-  var steepest = 0.0
-  for meters in 1..6000 {
-    height = terrain.height_at(eye + vec2(gaze.sin(), gaze.cos()) * F64(meters))
-    steepest = max(steepest, height / F64(meters))
-  }
-
-  0.68 * steepest
-}
-
 // Whether the painted land ends within four pixels of the model's skyline, all across the view.
 pub fn shows_view_from(tab: BrowserTab, terrain: Terrain, spot: Spot) -> Bool {
   width = tab.bounding_box(css("#land")).width
@@ -139,16 +122,6 @@ pub fn follow_link(number: Int) -> BrowserTab {
   tab
 }
 
-// A voyage that has come to this island, and hasn't yet looked at it.
-pub fn at_island(number: VoyageNumber, leg: Leg) -> Voyage {
-  var trip = Voyage(number)
-  while trip.leg() != leg {
-    expect trip.look(spot_at(0)) and trip.anchor(spot_at(0), spot_at(0)) and trip.sail_on()
-  }
-
-  trip
-}
-
 pub fn resume(trip: Voyage, has_touch: Bool = false) -> BrowserTab {
   tab = open_game("/?voyage={trip.number}", has_touch: has_touch)
   tab.store(:tab, "voyage", `{"trip":` + json.encode(trip) + `}`)
@@ -189,11 +162,6 @@ pub fn fit(tab: BrowserTab) -> Text { tab.texts(css(".fit")).join("") }
 pub fn heading(tab: BrowserTab) -> Text { tab.texts(css(".orders h2")).join("") }
 
 pub fn tally(tab: BrowserTab) -> Text { tab.texts(css(".tally")).join("") }
-
-// A spot on the same bearing that's 400 m away, which scores 90 points.
-pub fn just_off(answer: Spot) -> Spot {
-  answer.moved(outward: if answer.range < 3000 { 400 } else { -400 })
-}
 
 pub fn shows_land(tab: BrowserTab) -> Bool {
   width = tab.bounding_box(css("#sky")).width

@@ -1,14 +1,14 @@
 // What the reveal and the logbook make of the notes.
 import test_tabs { BrowserTab, css }
 import ./notebook { look_at_38 }
-import ./ruling { is_clear, is_clear_between, is_ruled }
+import ./rules/fixtures { at_island, notes_on }
 import ./rules/itinerary { Leg, island_name, puzzle_for }
-import ./rules/notes { notes_on }
 import ./rules/shapes { spot_at }
 import ./rules/voyage { Voyage }
+import ./ruling { is_clear, is_clear_between, is_ruled }
 import ./steps {
-  at_island, fit, follow_link, guess, heading, listed_notes, make_notes, place_boat, press_keys,
-  resume, verdicts,
+  fit, follow_link, guess, heading, listed_notes, make_notes, place_boat, press_keys, resume,
+  verdicts,
 }
 
 with test_tabs

@@ -1,27 +1,11 @@
 import random
 import ./eruption { erupt }
-import ./island { Island }
+import ./fixtures { every_note, note_on }
 import ./itinerary { puzzle_for }
 import ./shapes { spot_at }
 import ./sighting { sightings_from }
 import ./terrain { Node }
 import ./truths { bears_out }
-
-// Reads words such as "2 left of 1".
-pub fn note_on(island: Island, words: Str) -> Note {
-  every_note(island).first_where(note => note.words() == words) else panic("no such note")
-}
-
-pub fn every_note(island: Island) -> List<Note> {
-  var notes = List<Note>()
-  for subject in island.summits {
-    for other in island.summits.filter(it => it != subject) {
-      notes += Relation.all.map(relation => Note { subject, relation, other })
-    }
-  }
-
-  notes
-}
 
 // The places are in meters east and north of the middle.
 fn note_between(subject: (Int, Int), relation: Relation, other: (Int, Int)) -> Note {

@@ -1,15 +1,9 @@
 import json
+import ./fixtures { every_note, note_on, notes_on }
 import ./island { Island }
 import ./itinerary { puzzle_for }
-import ./note { every_note, note_on }
 import ./shapes { spot_at }
 import ./truths { bears_out }
-
-pub fn notes_on(island: Island, made: [Str]) -> Notes {
-  var notes = Notes()
-  for words in made { expect notes.add(note_on(island, words)) }
-  notes
-}
 
 fn listed(notes: Notes) -> List<Text> { notes.list.map(note => note.words()) }
 

@@ -1,7 +1,7 @@
 import random
-import ../steps { modeled_skyline }
 import ./eruption { erupt }
 import ./shapes { Cone, island_of, spot_at, twin_peaks }
+import ./truths { modeled_skyline }
 
 test "a cone looks as high as its height over its distance" {
   terrain = island_of([Cone { height: 780.0 }]).terrain

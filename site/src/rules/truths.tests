@@ -1,8 +1,11 @@
-// A plain model of what can truly be said of two views, whichever clue the game prefers.
+// Plain models of a view: its skyline, the notes that it bears out, and what can truly be said of
+// two views, whichever clue the game prefers. They repeat the game's work on purpose.
+import vectors { vec2 }
 import ./island { Island, Summit }
 import ./note { Note }
 import ./sighting { sightings_from }
 import ./skyline { skyline_from }
+import ./terrain { Terrain }
 import ./voyage { Fix }
 import ./waters { Spot }
 
@@ -21,6 +24,21 @@ fn look_at(summit: Summit, spot: Spot, shows: Bool) -> Look {
   turned = toward.x.atan2(toward.y).to_degrees() - F64(spot.bearing) / 10.0
   tallness = F64(summit.height) / toward.length()
   Look { aside: turned.floor_mod(360.0) - 180.0, tallness, shows }
+}
+
+// The height of the skyline above the horizon, in widths of the view. This shares nothing with the
+// game's skyline but the grid.
+pub fn modeled_skyline(terrain: Terrain, spot: Spot, across: F64) -> F64 {
+  bearing = (F64(spot.bearing) / 10.0).to_radians()
+  gaze = bearing + (180.0 + (across - 0.5) * 110.0).to_radians()
+  eye = vec2(bearing.sin(), bearing.cos()) * F64(spot.range)
+  var steepest = 0.0
+  for meters in 1..6000 {
+    height = terrain.height_at(eye + vec2(gaze.sin(), gaze.cos()) * F64(meters))
+    steepest = max(steepest, height / F64(meters))
+  }
+
+  0.68 * steepest
 }
 
 // Whether the view from a spot is as a note says.

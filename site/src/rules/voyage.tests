@@ -1,5 +1,5 @@
 import json
-import ./notes { notes_on }
+import ./fixtures { notes_on }
 import ./shapes { spot_at, twin_peaks }
 
 expect [0, 150, 160, 400, 2620, 2630, 6800].map(off => points_for(off, 1))
