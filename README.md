@@ -185,7 +185,7 @@ or not the island stirs, and steam changes no score or clue.
 - Only tested: what reaches the canvas, and at which pixel. On islands of three, five and six summits,
   at five points of a passage, the tests read each badge's figure by its shape, along with its color
   and whether it's hollow. They know the figures of DejaVu Sans and of Liberation Sans, so another
-  system font may need its own in site/src/figures.tests.
+  system font may need its own in site/src/testing/figures.tests.
 
 **The glimpse, the score and the reveal all use one true spot.** The first look saves that spot with
 the voyage, so it holds even if a reload brings a newer page that would choose another.

@@ -1,9 +1,9 @@
 import test_tabs { css, role, wait }
-import ./notebook { look_at_38 }
 import ./rules/shapes { spot_at }
-import ./steps {
-  caption, follow_link, heading, listed_notes, make_notes, open_game, place_boat, press_keys,
-  start_voyage, verdicts, wait_for_frame,
+import ./testing/page_text { caption, heading, listed_notes, verdicts }
+import ./testing/steps {
+  follow_link, look_at_38, make_notes, open_game, place_boat, press_keys, start_voyage,
+  wait_for_frame,
 }
 
 with test_tabs

@@ -1,11 +1,12 @@
 // Each summit keeps its number, on the chart and in the view.
 import test_tabs { BrowserTab, css }
-import ./figures { Badge, badge_above, badge_at }
 import ./rules/fixtures { at_island }
 import ./rules/island { Summit }
 import ./rules/itinerary { Leg, puzzle_for }
 import ./rules/sighting { sightings_from }
-import ./steps { badge_colors, chart_pixel, guess, resume, view_pixel, wait_for_frame }
+import ./testing/figures { Badge, badge_above, badge_at, badge_colors }
+import ./testing/steps { chart_pixel, guess, resume, wait_for_frame }
+import ./testing/view_pixels { view_pixel }
 
 with test_tabs
 

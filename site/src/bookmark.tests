@@ -6,10 +6,11 @@ import ./rules/itinerary { VoyageNumber, puzzle_for }
 import ./rules/locker { Locker }
 import ./rules/shapes { spot_at }
 import ./rules/voyage { Voyage }
-import ./steps {
-  caption, follow_link, guess, heading, listed_notes, look_again, open_game, place_boat, press_keys,
-  shows_land, shows_view_from, start_voyage, tally, today,
+import ./testing/page_text { caption, heading, listed_notes, tally }
+import ./testing/steps {
+  follow_link, guess, look_again, open_game, place_boat, press_keys, start_voyage, today,
 }
+import ./testing/view_pixels { shows_land, shows_view_from }
 
 with test_tabs
 

@@ -1,9 +1,10 @@
 import test_tabs { BrowserTab, css }
-import ./notebook { look_at_38 }
 import ./rules/itinerary { puzzle_for }
-import ./steps {
-  badge_colors, caption, chart_color, click_chart, hex, open_game, point_at_chart, shows_chart_of,
-  start_voyage, wait_for_frame,
+import ./testing/chart_pixels { chart_color, shows_chart_of }
+import ./testing/figures { badge_colors, hex }
+import ./testing/page_text { caption }
+import ./testing/steps {
+  click_chart, look_at_38, open_game, point_at_chart, start_voyage, wait_for_frame,
 }
 
 with test_tabs

@@ -3,9 +3,9 @@ import test_tabs { BrowserTab, css, open_blank_tab, wait }
 import ./rules/island { Summit }
 import ./rules/itinerary { Leg, puzzle_for }
 import ./rules/waters { Spot }
-import ./steps {
-  place_boat, shows_chart_of, shows_land, shows_view_from, view_pixel, wait_for_frame,
-}
+import ./testing/chart_pixels { shows_chart_of }
+import ./testing/steps { place_boat, wait_for_frame }
+import ./testing/view_pixels { shows_land, shows_view_from, view_pixel }
 
 with test_tabs
 

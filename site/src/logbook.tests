@@ -2,9 +2,9 @@ import test_tabs { BrowserTab, css, role, wait }
 import ./rules/fixtures { just_off }
 import ./rules/itinerary { Leg, island_name, puzzle_for }
 import ./rules/voyage { points_for }
-import ./steps {
-  guess, heading, look_again, place_boat, resume, shows_view_from, start_voyage, tally, today,
-}
+import ./testing/page_text { heading, tally }
+import ./testing/steps { guess, look_again, place_boat, resume, start_voyage, today }
+import ./testing/view_pixels { shows_view_from }
 
 with test_tabs
 

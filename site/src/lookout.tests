@@ -1,7 +1,9 @@
 import test_tabs { open_blank_tab, wait }
 import ./rules/itinerary { puzzle_for }
 import ./rules/shapes { spot_at }
-import ./steps { caption, has_pin, open_game, place_boat, shows_view_from, wait_for_frame }
+import ./testing/page_text { caption }
+import ./testing/steps { open_game, place_boat, wait_for_frame }
+import ./testing/view_pixels { has_pin, shows_view_from }
 
 with test_tabs
 

@@ -1,21 +1,13 @@
 import test_tabs { BrowserTab, css, open_blank_tab, role, wait }
 import ./rules/shapes { spot_at }
-import ./steps {
-  caption, fit, follow_link, heading, listed_notes, make_notes, open_game, place_boat, press_keys,
-  tally,
-}
+import ./testing/page_text { caption, fit, heading, listed_notes, tally }
+import ./testing/steps { follow_link, look_at_38, make_notes, open_game, place_boat, press_keys }
 
 with test_tabs
 
 const fits = "Your boat fits your notes."
 const no_water = "Your notes leave little or no water. One may be false."
 const refusal = "Four notes at most. Remove one first."
-
-pub fn look_at_38() -> BrowserTab {
-  tab = follow_link(38)
-  tab.click("Take a look")
-  tab
-}
 
 test "notes begin with the first look, and a boat is told the first that it breaks" {
   set_time_limit(2m)

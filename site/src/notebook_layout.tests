@@ -2,12 +2,12 @@
 import test_tabs { BoundingBox, BrowserTab, css, wait }
 import ./rules/fixtures { at_island }
 import ./rules/shapes { spot_at }
-import ./ruling { is_clear }
-import ./steam { steams_at }
-import ./steps {
-  buttons_for, caption, heading, listed_notes, look_again, make_notes, open_game, place_boat,
-  press_keys, resume, verdicts, wait_for_frame,
+import ./testing/chart_pixels { is_clear }
+import ./testing/page_text { caption, heading, listed_notes, verdicts }
+import ./testing/steps {
+  buttons_for, look_again, make_notes, open_game, place_boat, press_keys, resume, wait_for_frame,
 }
+import ./testing/view_pixels { steams_at }
 
 with test_tabs
 

@@ -2,10 +2,10 @@ import test_tabs { css, role, wait }
 import ./rules/fixtures { just_off }
 import ./rules/itinerary { puzzle_for }
 import ./rules/shapes { spot_at }
-import ./steps {
-  caption, chart_color, guess, has_pin, heading, look_again, place_boat, shows_land,
-  shows_view_from, start_voyage, tally, today, wait_for_frame,
-}
+import ./testing/chart_pixels { chart_color }
+import ./testing/page_text { caption, heading, tally }
+import ./testing/steps { guess, look_again, place_boat, start_voyage, today, wait_for_frame }
+import ./testing/view_pixels { has_pin, shows_land, shows_view_from }
 
 with test_tabs
 

@@ -2,7 +2,8 @@
 import test_tabs { BrowserTab, css }
 import ./rules/fixtures { at_island, varied_fixes }
 import ./rules/shapes { spot_at }
-import ./steps { caption, follow_link, guess, place_boat, resume, wait_for_frame }
+import ./testing/page_text { caption }
+import ./testing/steps { follow_link, guess, place_boat, resume, wait_for_frame }
 
 with test_tabs
 

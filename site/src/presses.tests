@@ -2,7 +2,9 @@
 import test_tabs { BrowserTab, wait }
 import ./rules/fixtures { at_island }
 import ./rules/shapes { spot_at }
-import ./steps { heading, look_again, open_game, place_boat, resume, shows_land, start_voyage }
+import ./testing/page_text { heading }
+import ./testing/steps { look_again, open_game, place_boat, resume, start_voyage }
+import ./testing/view_pixels { shows_land }
 
 with test_tabs
 

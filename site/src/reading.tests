@@ -4,7 +4,7 @@ import test_tabs { BrowserTab, css }
 import ./rules/fixtures { at_island, notes_on }
 import ./rules/itinerary { Leg, puzzle_for }
 import ./rules/shapes { spot_at }
-import ./steps { guess, make_notes, place_boat, press_keys, resume, wait_for_frame }
+import ./testing/steps { guess, make_notes, place_boat, press_keys, resume, wait_for_frame }
 
 with test_tabs
 

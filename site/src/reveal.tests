@@ -5,10 +5,13 @@ import ./rules/shapes { spot_at }
 import ./rules/truths { modeled_skyline }
 import ./rules/voyage { Voyage }
 import ./rules/waters { Spot }
-import ./steps {
-  badge_colors, caption, chart_color, follow_link, guess, has_pin, heading, hex, open_game,
-  place_boat, resume, shows_view_from, start_voyage, tally, today, wait_for_frame,
+import ./testing/chart_pixels { chart_color }
+import ./testing/figures { badge_colors, hex }
+import ./testing/page_text { caption, heading, tally }
+import ./testing/steps {
+  follow_link, guess, open_game, place_boat, resume, start_voyage, today, wait_for_frame,
 }
+import ./testing/view_pixels { has_pin, shows_view_from }
 
 with test_tabs
 

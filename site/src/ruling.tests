@@ -1,57 +1,19 @@
 // What the chart shows of the notes.
 import random
-import test_tabs { BrowserTab, css }
-import vectors { vec2 }
-import ./figures { Badge, badge_at }
-import ./notebook { look_at_38 }
+import test_tabs { css }
 import ./rules/fixtures { at_island, every_note }
-import ./rules/island { Summit }
 import ./rules/itinerary { puzzle_for }
 import ./rules/note { Note }
 import ./rules/notes { Notes }
 import ./rules/shapes { spot_at }
-import ./rules/terrain { Point }
 import ./rules/truths { bears_out }
 import ./rules/voyage { Voyage }
 import ./rules/waters { Spot }
-import ./steps {
-  badge_colors, chart_color, chart_pixel, hex, make_notes, press_keys, resume, wait_for_frame,
-}
+import ./testing/chart_pixels { chart_color, is_clear, is_clear_between, is_ruled }
+import ./testing/figures { Badge, badge_at, badge_colors, hex }
+import ./testing/steps { chart_pixel, look_at_38, make_notes, press_keys, resume, wait_for_frame }
 
 with test_tabs
-
-pub fn is_clear(tab: BrowserTab, spot: Spot) -> Bool {
-  hex(chart_color(tab, "#rings", spot.point().x, spot.point().y)) == "#aed2d6"
-}
-
-// Whether the water at 3.0 km out is clear just between two bearings, to within a degree.
-pub fn is_clear_between(tab: BrowserTab, from: Int, to: Int) -> Bool {
-  wait_for_frame()
-  clear = [from + 1, to - 1].all(degrees => is_clear(tab, spot_at(degrees)))
-  hatched = List.filled_by((359 - (to - from)) / 10, i => (to + 1 + 10 * i) % 360) + [from - 1]
-  clear and not hatched.any(degrees => is_clear(tab, spot_at(degrees)))
-}
-
-// Where the line through two summits is this far from the middle, at each of its ends.
-fn crossings(from: Summit, to: Summit, range: F64) -> List<Point> {
-  step = (to.node.point() - from.node.point()).normalize_or_zero()
-  [step, step * -1.0].map(way => {
-    var point = from.node.point()
-    while point.length() < range { point += way }
-    point
-  })
-}
-
-// Whether a line runs through two summits and across the ring. It's the only dark ink out there.
-pub fn is_ruled(tab: BrowserTab, from: Summit, to: Summit, is_red: Bool = false) -> Bool {
-  wait_for_frame()
-  [2400.0, 2750.0, 3330.0].flat_map(range => crossings(from, to, range)).all(point => {
-    [vec2(0.0, 0.0), vec2(7.0, 0.0), vec2(-7.0, 0.0), vec2(0.0, 7.0), vec2(0.0, -7.0)].any(off => {
-      color = chart_color(tab, "#rings", point.x + off.x, point.y + off.y)
-      color.g < 145 and (color.r > 170) == is_red
-    })
-  })
-}
 
 test "each note rules its line and narrows the clear water, and removing it undoes that" {
   set_time_limit(3m)

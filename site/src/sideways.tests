@@ -2,7 +2,8 @@
 import test_tabs { BoundingBox, BrowserTab, css, wait }
 import ./rules/fixtures { at_island, varied_fixes }
 import ./rules/shapes { spot_at }
-import ./steps { guess, heading, look_again, open_game, place_boat, resume, wait_for_frame }
+import ./testing/page_text { heading }
+import ./testing/steps { guess, look_again, open_game, place_boat, resume, wait_for_frame }
 
 with test_tabs
 

@@ -1,54 +1,16 @@
 // The steam that a second look raises on a cooled island.
 import test_tabs { BrowserTab, css, open_blank_tab, wait }
 import ./rules/fixtures { at_island }
-import ./rules/itinerary { Leg, VoyageNumber, island_name, puzzle_for }
+import ./rules/itinerary { Leg, island_name, puzzle_for }
 import ./rules/shapes { spot_at }
 import ./rules/waters { Spot, along }
-import ./steps {
-  caption, follow_link, heading, look_again, place_boat, resume, shows_land, shows_view_from,
-  view_pixel,
+import ./testing/page_text { caption, heading }
+import ./testing/steps { follow_link, look_again, place_boat, resume }
+import ./testing/view_pixels {
+  is_cool, plume_angle, shows_land, shows_view_from, steams_at, steams_from_summit_1,
 }
 
 with test_tabs
-
-// How many degrees right of the middle a plume is, just above the height of summit 1's top. Clouds
-// and fog change smoothly from side to side, so only a plume stands out from the mean of its sides.
-fn plume_angle(tab: BrowserTab, number: VoyageNumber, leg: Leg, spot: Spot) -> F64? {
-  (_, top) = view_pixel(tab, puzzle_for(number, leg).island.summits[0], spot)
-  width = tab.bounding_box(css("#sky")).width
-  angles = List.filled_by(97, i => F64(i - 48) / 2.0)
-  var found: F64? = none, strongest = 25
-
-  // Two puffs in three are as gray as the dawn sky, so this reads three puffs' heights.
-  for y in [0.003, 0.011, 0.019].map(above => top - above * width) {
-    sky = angles.map(angle => tab.color_at(css("#sky"), width * (0.5 + angle / 110.0), y))
-    for i in 4..angles.size - 4 {
-      (left, here, right) = (sky[i - 4], sky[i], sky[i + 4])
-      contrast = (here.r - (left.r + right.r) / 2).abs() + (here.b - (left.b + right.b) / 2).abs()
-      if contrast > strongest {
-        found = angles[i]
-        strongest = contrast
-      }
-    }
-  }
-
-  found
-}
-
-pub fn steams_at(tab: BrowserTab, number: VoyageNumber, leg: Leg, degrees: F64) -> Bool {
-  angle = plume_angle(tab, number, leg, puzzle_for(number, leg).answer) else return false
-  angle.is_near(degrees, 1.0)
-}
-
-fn is_cool(tab: BrowserTab, number: VoyageNumber, leg: Leg) -> Bool {
-  plume_angle(tab, number, leg, puzzle_for(number, leg).answer) is none
-}
-
-fn steams_from_summit_1(tab: BrowserTab, number: VoyageNumber, leg: Leg, spot: Spot) -> Bool {
-  angle = plume_angle(tab, number, leg, spot) else return false
-  (x, _) = view_pixel(tab, puzzle_for(number, leg).island.summits[0], spot)
-  angle.is_near((x / tab.bounding_box(css("#sky")).width - 0.5) * 110.0, 1.0)
-}
 
 fn reload(tab: BrowserTab) {
   tab.reload()

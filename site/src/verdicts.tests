@@ -1,14 +1,13 @@
 // What the reveal and the logbook make of the notes.
 import test_tabs { BrowserTab, css }
-import ./notebook { look_at_38 }
 import ./rules/fixtures { at_island, notes_on }
 import ./rules/itinerary { Leg, island_name, puzzle_for }
 import ./rules/shapes { spot_at }
 import ./rules/voyage { Voyage }
-import ./ruling { is_clear, is_clear_between, is_ruled }
-import ./steps {
-  fit, follow_link, guess, heading, listed_notes, make_notes, place_boat, press_keys, resume,
-  verdicts,
+import ./testing/chart_pixels { is_clear, is_clear_between, is_ruled }
+import ./testing/page_text { fit, heading, listed_notes, verdicts }
+import ./testing/steps {
+  follow_link, guess, look_at_38, make_notes, place_boat, press_keys, resume,
 }
 
 with test_tabs

@@ -1,8 +1,13 @@
 // Reads a badge off a canvas, as a player would. Its figure is known by its shape alone.
 import test_tabs { BrowserTab, TestColor, css }
-import ./steps { hex }
 
 pub data Badge { figure: Int?, color: Text, is_hollow: Bool }
+
+pub fn hex(color: TestColor) -> Text { "#{color.r.hex(2)}{color.g.hex(2)}{color.b.hex(2)}" }
+
+pub const badge_colors: List<Text> = [
+  "#26221f", "#1763a6", "#26753a", "#7b3fa0", "#9a5b00", "#b02a6f",
+]
 
 const paper = "#f8f1e0"
 
