@@ -8,7 +8,8 @@ import ./rules/shapes { spot_at }
 import ./rules/voyage { Voyage }
 import ./testing/page_text { caption, heading, listed_notes, tally }
 import ./testing/steps {
-  follow_link, guess, look_again, open_game, place_boat, press_keys, start_voyage, today,
+  anchor_at, follow_link, guess, look_again, open_game, place_boat, press_keys, reload,
+  start_voyage, today, visit,
 }
 import ./testing/view_pixels { shows_land, shows_view_from }
 
@@ -17,8 +18,7 @@ with test_tabs
 test "a link leads to the same islands, even in a tab that was on another voyage" {
   set_time_limit(2m)
   tab = start_voyage()
-  tab.visit("/?voyage=42")
-  tab.set_frame_rate(4)
+  visit(tab, "/?voyage=42")
   tab.click("Sail voyage 42")
   tab.click("Take a look")
   wait(1s)
@@ -67,8 +67,7 @@ test "today's voyage goes on from where it was, if it's chosen again from the fi
 
 // Comes to a voyage by its link, or to today's by the first screen, and sails it if asked to.
 fn come_to(tab: BrowserTab, number: VoyageNumber, by_link: Bool) {
-  tab.visit(if by_link { "/?voyage={number}" } else { "/" })
-  tab.set_frame_rate(4)
+  visit(tab, if by_link { "/?voyage={number}" } else { "/" })
   button = if by_link { "Sail voyage {number}" } else { "Sail today's voyage" }
   if tab.is_visible(button) { tab.click(button) }
 }
@@ -80,8 +79,7 @@ fn play_on(tab: BrowserTab, edit trip: Voyage) {
     tab.click("Next island")
     expect trip.sail_on()
   } else if trip.is_guessing() {
-    place_boat(tab, just_off(answer))
-    tab.click("Drop anchor")
+    anchor_at(tab, just_off(answer))
     expect trip.anchor(just_off(answer), answer)
   } else {
     tab.click("Take a look")
@@ -254,14 +252,12 @@ test "if a puzzle moves after a glimpse, the next look, the score and the reveal
   tab.click("Take a look")
   kept = tab.stored(:tab, "voyage") else ""
   tab.store(:tab, "voyage", kept.replace(json.encode(puzzle.answer), json.encode(glimpsed)))
-  tab.reload()
-  tab.set_frame_rate(4)
+  reload(tab)
 
   tab.click(look_again)
   wait(1s)
   expect shows_view_from(tab, puzzle.island.terrain, glimpsed)
-  place_boat(tab, just_off(glimpsed))
-  tab.click("Drop anchor")
+  anchor_at(tab, just_off(glimpsed))
   expect heading(tab) == "Close by. 400 m off, for 75 points with −15 for looking again"
   wait(4s)
   expect caption(tab)[0] == "From the southeast (130°), 3.3 km out"
@@ -272,8 +268,7 @@ test "a voyage that was saved without its glimpse's spot is scored against the p
   tab = open_blank_tab()
   tab.store(:tab, "voyage", `{"trip":{"number":42,"log":[],"looks":1,"is_revealed":false}}`)
   tab.visit("/?voyage=42")
-  place_boat(tab, just_off(puzzle_for(42, :first).answer))
-  tab.click("Drop anchor")
+  anchor_at(tab, just_off(puzzle_for(42, :first).answer))
   expect heading(tab) == "Close by. 400 m off, for 90 points"
 }
 

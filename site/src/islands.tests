@@ -1,10 +1,10 @@
 // What has to hold on every island of a voyage, and not only on the first.
-import test_tabs { BrowserTab, css, open_blank_tab, wait }
+import test_tabs { BrowserTab, css, wait }
 import ./rules/island { Summit }
 import ./rules/itinerary { Leg, puzzle_for }
 import ./rules/waters { Spot }
 import ./testing/chart_pixels { shows_chart_of }
-import ./testing/steps { place_boat, wait_for_frame }
+import ./testing/steps { anchor_at, open_game, place_boat, wait_for_frame }
 import ./testing/view_pixels { shows_land, shows_view_from, view_pixel }
 
 with test_tabs
@@ -23,10 +23,7 @@ fn has_plume(tab: BrowserTab, summit: Summit, spot: Spot) -> Bool {
 
 test "each island's chart and glimpse are of its own grid, and its fog and steam are as it says" {
   set_time_limit(4m)
-  tab = open_blank_tab()
-  tab.set_reduced_motion(true)
-  tab.visit("/?voyage=7")
-  tab.set_frame_rate(4)
+  tab = open_game("/?voyage=7", is_still: true)
   tab.click("Sail voyage 7")
   for i, (seconds, steams) in [(10, true), (9, true), (8, false), (7, false), (6, false)] {
     puzzle = puzzle_for(7, Leg.all[i])
@@ -42,8 +39,7 @@ test "each island's chart and glimpse are of its own grid, and its fog and steam
     wait(1500ms)
     expect not shows_land(tab)
 
-    place_boat(tab, puzzle.answer)
-    tab.click("Drop anchor")
+    anchor_at(tab, puzzle.answer)
     expect has_plume(tab, puzzle.island.summits[0], puzzle.answer) == steams
     if i < 4 { tab.click("Next island") }
   }

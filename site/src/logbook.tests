@@ -3,7 +3,7 @@ import ./rules/fixtures { just_off }
 import ./rules/itinerary { Leg, island_name, puzzle_for }
 import ./rules/voyage { points_for }
 import ./testing/page_text { heading, tally }
-import ./testing/steps { guess, look_again, place_boat, resume, start_voyage, today }
+import ./testing/steps { anchor_at, guess, look_again, resume, start_voyage, today }
 import ./testing/view_pixels { shows_view_from }
 
 with test_tabs
@@ -20,8 +20,7 @@ fn finish_voyage() -> BrowserTab {
   tab.click("Take a look")
   wait(7s)
   tab.click(look_again)
-  place_boat(tab, answers[4])
-  tab.click("Drop anchor")
+  anchor_at(tab, answers[4])
   tab.click("Open the logbook")
   tab
 }

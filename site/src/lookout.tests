@@ -1,4 +1,4 @@
-import test_tabs { open_blank_tab, wait }
+import test_tabs { wait }
 import ./rules/itinerary { puzzle_for }
 import ./rules/shapes { spot_at }
 import ./testing/page_text { caption }
@@ -30,9 +30,7 @@ test "the practice boat circles the island until it's steered" {
 }
 
 test "the practice boat stays still for someone who wants less motion" {
-  tab = open_blank_tab()
-  tab.set_reduced_motion(true)
-  tab.visit("/")
+  tab = open_game("/", is_still: true)
   wait(1s)
   expect caption(tab)[0] == "From the south (180°), 3.0 km out"
 }

@@ -1,4 +1,4 @@
-import test_tabs { BrowserTab, css, open_blank_tab, role, wait }
+import test_tabs { css, role, wait }
 import ./rules/shapes { spot_at }
 import ./testing/page_text { caption, fit, heading, listed_notes, tally }
 import ./testing/steps { follow_link, look_at_38, make_notes, open_game, place_boat, press_keys }
@@ -54,18 +54,9 @@ test "notes that leave no water say so, boat or no boat, until one is removed" {
   expect fit(tab) == "From your boat, 2 left of 3 is false."
 }
 
-// With reduced motion, the practice boat waits at 180°, 3.0 km out.
-fn open_still_practice() -> BrowserTab {
-  tab = open_blank_tab()
-  tab.set_reduced_motion(true)
-  tab.visit("/")
-  tab.set_frame_rate(4)
-  tab
-}
-
 test "the practice island takes four notes by keys alone, and doesn't keep them" {
   set_time_limit(2m)
-  tab = open_still_practice()
+  tab = open_game("/", is_still: true)
   press_keys(tab, "3 l 2 2 l 1 1 l 4 3 l 4")
   four: List<Text> = ["3 left of 2", "2 left of 1", "1 left of 4", "3 left of 4"]
   expect caption(tab)[0] == "From the south (180°), 3.0 km out"

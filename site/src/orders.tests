@@ -4,7 +4,9 @@ import ./rules/itinerary { puzzle_for }
 import ./rules/shapes { spot_at }
 import ./testing/chart_pixels { chart_color }
 import ./testing/page_text { caption, heading, tally }
-import ./testing/steps { guess, look_again, place_boat, start_voyage, today, wait_for_frame }
+import ./testing/steps {
+  anchor_at, guess, look_again, place_boat, start_voyage, today, wait_for_frame,
+}
 import ./testing/view_pixels { has_pin, shows_land, shows_view_from }
 
 with test_tabs
@@ -78,8 +80,7 @@ test "there's one more look, which costs 15 points" {
   expect shows_land(tab)
   wait(2s)
   expect tab.is_disabled(look_again)
-  place_boat(tab, just_off(puzzle_for(today, :first).answer))
-  tab.click("Drop anchor")
+  anchor_at(tab, just_off(puzzle_for(today, :first).answer))
   expect heading(tab) == "Close by. 400 m off, for 75 points with −15 for looking again"
 }
 

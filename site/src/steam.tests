@@ -3,31 +3,19 @@ import test_tabs { BrowserTab, css, open_blank_tab, wait }
 import ./rules/fixtures { at_island }
 import ./rules/itinerary { Leg, island_name, puzzle_for }
 import ./rules/shapes { spot_at }
-import ./rules/waters { Spot, along }
+import ./rules/waters { along }
 import ./testing/page_text { caption, heading }
-import ./testing/steps { follow_link, look_again, place_boat, resume }
+import ./testing/steps { anchor_at, follow_link, look_again, place_boat, reload, resume, visit }
 import ./testing/view_pixels {
   is_cool, plume_angle, shows_land, shows_view_from, steams_at, steams_from_summit_1,
 }
 
 with test_tabs
 
-fn reload(tab: BrowserTab) {
-  tab.reload()
-  tab.set_frame_rate(4)
-  wait(1s)
-}
-
 fn look_twice(tab: BrowserTab, leg: Leg) {
   tab.click("Take a look")
   wait(1s * leg.glimpse_seconds + 1s)
   tab.click(look_again)
-  wait(1s)
-}
-
-fn anchor_at(tab: BrowserTab, spot: Spot) {
-  place_boat(tab, spot)
-  tab.click("Drop anchor")
   wait(1s)
 }
 
@@ -40,6 +28,7 @@ test "a cooled island steams for the second look alone, which shows the same sky
   tab = resume(at_island(42, :third))
   tab.set_reduced_motion(each(false, true))
   reload(tab)
+  wait(1s)
   expect is_cool(tab, 42, :third)
 
   for (button, words) in [
@@ -58,6 +47,7 @@ test "a cooled island steams for the second look alone, which shows the same sky
   }
 
   reload(tab)
+  wait(1s)
   expect caption(tab) == ["Fog hides the island"] and is_cool(tab, 42, :third)
 }
 
@@ -66,6 +56,7 @@ test "an island that has stirred steams in its reveal, wherever the boat is, and
   tab = resume(at_island(42, :third))
   look_twice(tab, :third)
   anchor_at(tab, third_spot)
+  wait(1s)
   expect heading(tab) == "Spot on! 0 m off, for 85 points with −15 for looking again"
   expect caption(tab) == ["From the east (95°), 2.7 km out", "Left to right: 3, 1, 2 (4 is hidden)"]
   expect steams_at(tab, 42, :third, 2.0)
@@ -74,6 +65,7 @@ test "an island that has stirred steams in its reveal, wherever the boat is, and
   wait(1s)
   expect steams_from_summit_1(tab, 42, :third, spot_at(270))
   reload(tab)
+  wait(1s)
   expect steams_at(tab, 42, :third, 2.0)
 }
 
@@ -82,6 +74,7 @@ test "the plume keeps to summit 1 while the boat sails" {
   tab = resume(at_island(42, :third))
   look_twice(tab, :third)
   anchor_at(tab, spot_at(200))
+  wait(1s)
   expect steams_from_summit_1(tab, 42, :third, spot_at(200))
 
   tab.set_frame_rate(30)
@@ -96,8 +89,10 @@ test "after one look, the reveal is cool, before and after a reload" {
   tab = resume(at_island(42, :third))
   tab.click("Take a look")
   anchor_at(tab, third_spot)
+  wait(1s)
   expect heading(tab) == "Spot on! 0 m off, for 100 points" and is_cool(tab, 42, :third)
   reload(tab)
+  wait(1s)
   expect shows_land(tab) and is_cool(tab, 42, :third)
 }
 
@@ -106,12 +101,14 @@ test "the next island starts cool, and stirs after a reload, from a peak that is
   tab = resume(at_island(42, :third))
   look_twice(tab, :third)
   anchor_at(tab, third_spot)
+  wait(1s)
   tab.click("Next island")
   tab.click("Take a look")
   wait(1s)
   expect caption(tab)[0] == "What the sailor saw" and is_cool(tab, 42, :fourth)
 
   reload(tab)
+  wait(1s)
   tab.click(look_again)
   expect caption(tab) == ["Steam marks summit 1", "The fog closes in 7 s"]
   wait(6500ms)
@@ -126,6 +123,7 @@ test "from the logbook, just the cooled islands that had two looks steam" {
   for leg in Leg.all {
     if leg is :third | :fifth { look_twice(tab, leg) } else { tab.click("Take a look") }
     anchor_at(tab, puzzle_for(42, leg).answer)
+    wait(1s)
     if leg != :fifth { tab.click("Next island") }
   }
 
@@ -158,6 +156,7 @@ test "where the sketch hides summit 1, no steam marks the peak in front, and the
   look_twice(tab, :third)
   expect caption(tab)[0] == "What the sailor saw" and shows_land(tab) and is_cool(tab, 16, :third)
   anchor_at(tab, spot_at(350, range: 3300))
+  wait(1s)
   expect heading(tab) == "Spot on! 0 m off, for 85 points with −15 for looking again"
   expect caption(tab)[1] == "Left to right: 2, 3, 4 (1 is hidden)" and is_cool(tab, 16, :third)
 
@@ -183,9 +182,11 @@ test "an island stirs where the reveal lists summit 1 as seen, and steams after 
   expect caption(tab)[0] == "Steam marks summit 1" and steams_from_summit_1(tab, number, leg, spot)
 
   anchor_at(tab, spot)
+  wait(1s)
   expect heading(tab) == "Spot on! 0 m off, for 85 points with −15 for looking again"
   expect caption(tab)[1].cut('(').0.contains("1") and steams_from_summit_1(tab, number, leg, spot)
   reload(tab)
+  wait(1s)
   expect steams_from_summit_1(tab, number, leg, spot)
 }
 
@@ -208,8 +209,7 @@ test "an older page's save steams by the looks and the spot that it records" {
     "voyage",
     `{"trip":{"number":16,"log":[` + log + `],"looks":` + "{looks}" + `,"is_revealed":true}}`,
   )
-  tab.visit("/?voyage=16")
-  tab.set_frame_rate(4)
+  visit(tab, "/?voyage=16")
   wait(1s)
   expect shows_land(tab) and steams_from_summit_1(tab, 16, :third, spot_at(170)) == (looks == 2)
 }

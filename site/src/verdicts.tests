@@ -7,15 +7,10 @@ import ./rules/voyage { Voyage }
 import ./testing/chart_pixels { is_clear, is_clear_between, is_ruled }
 import ./testing/page_text { fit, heading, listed_notes, verdicts }
 import ./testing/steps {
-  follow_link, guess, look_at_38, make_notes, place_boat, press_keys, resume,
+  anchor_at, follow_link, guess, look_at_38, make_notes, place_boat, press_keys, reload, resume,
 }
 
 with test_tabs
-
-fn anchor_at(tab: BrowserTab, degrees: Int) {
-  place_boat(tab, spot_at(degrees))
-  tab.click("Drop anchor")
-}
 
 // The pairs of summits on voyage 38's first island that have a red line through them.
 fn red_lines(tab: BrowserTab) -> List<(Int, Int)> {
@@ -29,20 +24,19 @@ test "anchoring fixes the notes, and they're judged again after a reload and on 
   set_time_limit(5m)
   tab = look_at_38()
   make_notes(tab, ["2 left of 1", "3 left of 2"])
-  anchor_at(tab, 215)
+  anchor_at(tab, spot_at(215))
   judged: List<Text> = ["2 left of 1: true", "3 left of 2: true (3 was hidden)"]
   expect heading(tab) == "Spot on! 0 m off, for 100 points" and verdicts(tab) == judged
   press_keys(tab, "backspace 1 l 3")
   expect tab.count(css(".notebook")) == 0 and verdicts(tab) == judged and fit(tab) == ""
-  tab.reload()
-  tab.set_frame_rate(4)
+  reload(tab)
   expect verdicts(tab) == judged and is_clear_between(tab, 188, 243)
 
   for _ in 0..4 {
     tab.click("Next island")
     tab.click("Take a look")
     expect listed_notes(tab) == []
-    anchor_at(tab, 0)
+    anchor_at(tab, spot_at(0))
     expect verdicts(tab) == [] and is_clear(tab, spot_at(123))
   }
 
@@ -56,7 +50,7 @@ test "a false note leaves the true spot hatched, and a clue about a hidden summi
   set_time_limit(2m)
   tab = look_at_38()
   make_notes(tab, ["2 left of 1", "3 left of 2", "2 in front of 1"])
-  anchor_at(tab, 240)
+  anchor_at(tab, spot_at(240))
   expect heading(tab) == "In the right waters. 1,300 m off, for 54 points"
   expect verdicts(tab) == ["3 left of 2: true (3 was hidden)", "2 in front of 1: false"]
   expect tab.has_text(css(".clue"), "nearer ground hides") and red_lines(tab) == []
@@ -67,7 +61,7 @@ test "anchoring in hatched water scores as ever" {
   set_time_limit(2m)
   tab = look_at_38()
   make_notes(tab, ["1 left of 2", "2 left of 3", "3 left of 1"])
-  anchor_at(tab, 215)
+  anchor_at(tab, spot_at(215))
   expect heading(tab) == "Spot on! 0 m off, for 100 points"
   expect verdicts(tab) == [
     "1 left of 2: false",
@@ -112,7 +106,7 @@ test "which summit is in front is judged from the true spot" {
   tab = resume(at_island(42, :fourth))
   tab.click("Take a look")
   make_notes(tab, [words])
-  anchor_at(tab, 300)
+  anchor_at(tab, spot_at(300))
   expect verdicts(tab) == ["{words}: {is_true}"]
 }
 

@@ -5,12 +5,26 @@ import ../rules/voyage { Voyage }
 import ../rules/waters { Spot }
 
 // Few frames keep a whole voyage quick to play.
-pub fn open_game(address: Str, has_touch: Bool = false) -> BrowserTab {
+fn slow_the_frames(tab: BrowserTab) { tab.set_frame_rate(4) }
+
+// `is_still` asks for reduced motion. The sky then stands still, and the practice boat waits at
+// 180°, 3.0 km out.
+pub fn open_game(address: Str, has_touch: Bool = false, is_still: Bool = false) -> BrowserTab {
   tab = open_blank_tab()
   if has_touch { tab.add_touch_screen() }
-  tab.visit(address)
-  tab.set_frame_rate(4)
+  if is_still { tab.set_reduced_motion(true) }
+  visit(tab, address)
   tab
+}
+
+pub fn visit(tab: BrowserTab, address: Str) {
+  tab.visit(address)
+  slow_the_frames(tab)
+}
+
+pub fn reload(tab: BrowserTab) {
+  tab.reload()
+  slow_the_frames(tab)
 }
 
 pub fn wait_for_frame() { wait(300ms) }
@@ -61,15 +75,18 @@ pub fn look_at_38() -> BrowserTab {
 pub fn resume(trip: Voyage, has_touch: Bool = false) -> BrowserTab {
   tab = open_game("/?voyage={trip.number}", has_touch: has_touch)
   tab.store(:tab, "voyage", `{"trip":` + json.encode(trip) + `}`)
-  tab.reload()
-  tab.set_frame_rate(4)
+  reload(tab)
   tab
+}
+
+pub fn anchor_at(tab: BrowserTab, spot: Spot) {
+  place_boat(tab, spot)
+  tab.click("Drop anchor")
 }
 
 pub fn guess(tab: BrowserTab, spot: Spot) {
   tab.click("Take a look")
-  place_boat(tab, spot)
-  tab.click("Drop anchor")
+  anchor_at(tab, spot)
 }
 
 // The three buttons that make a note such as "2 left of 1".
