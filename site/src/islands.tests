@@ -1,24 +1,27 @@
 // What has to hold on every island of a voyage, and not only on the first.
-import test_tabs { BrowserTab, css, wait }
-import ./rules/island { Summit }
+import test_tabs { BrowserTab, TestColor, css, wait }
 import ./rules/itinerary { Leg, puzzle_for }
-import ./rules/waters { Spot }
 import ./testing/chart_pixels { shows_chart_of }
 import ./testing/steps { anchor_at, open_game, place_boat, wait_for_frame }
-import ./testing/view_pixels { shows_land, shows_view_from, view_pixel }
+import ./testing/view_pixels { shows_land, shows_view_from, steams_from_summit_1, view_pixel }
 
 with test_tabs
 
-// Under a still sky, only a plume changes as the boat moves.
-fn has_plume(tab: BrowserTab, summit: Summit, spot: Spot) -> Bool {
-  (x, y) = view_pixel(tab, summit, spot)
-  colors = [spot, spot.moved(clockwise: 1200), spot.moved(clockwise: 2400)].map(boat => {
+// Steers the boat round an island of voyage 7, under a still sky.
+fn expect_steam_all_round(tab: BrowserTab, leg: Leg, steams: Bool) {
+  puzzle = puzzle_for(7, leg)
+  (x, y) = view_pixel(tab, puzzle.island.summits[0], puzzle.answer)
+  var skies = Set<TestColor>()
+  for turn in [0, 1200, 2400] {
+    boat = puzzle.answer.moved(clockwise: turn)
     place_boat(tab, boat)
     wait_for_frame()
-    tab.color_at(css("#sky"), x, y - 10.0)
-  })
+    expect steams_from_summit_1(tab, 7, leg, boat) == steams
+    skies.add(tab.color_at(css("#sky"), x, y - 10.0))
+  }
 
-  colors[0] != colors[1] or colors[0] != colors[2]
+  // Nothing in a cooled island's sky follows the boat, however faintly.
+  if not steams { expect skies.size == 1 }
 }
 
 test "each island's chart and glimpse are of its own grid, and its fog and steam are as it says" {
@@ -40,7 +43,7 @@ test "each island's chart and glimpse are of its own grid, and its fog and steam
     expect not shows_land(tab)
 
     anchor_at(tab, puzzle.answer)
-    expect has_plume(tab, puzzle.island.summits[0], puzzle.answer) == steams
+    expect_steam_all_round(tab, Leg.all[i], steams)
     if i < 4 { tab.click("Next island") }
   }
 }

@@ -7,7 +7,9 @@ import ./testing/page_text { caption, heading, tally }
 import ./testing/steps {
   anchor_at, guess, look_again, place_boat, start_voyage, today, wait_for_frame,
 }
-import ./testing/view_pixels { has_pin, shows_land, shows_view_from }
+import ./testing/view_pixels {
+  faint_plume, has_pin, plume_angle, shows_land, shows_view_from, steams_at,
+}
 
 with test_tabs
 
@@ -113,10 +115,9 @@ test "the steam rises from summit 1, as the page says" {
   tab.click("Take a look")
   wait(2s)
 
-  // From the east, summit 1 is 47% of the way across, and summit 2 is at 59%. The steam is bluer
-  // than the dawn sky.
-  width = tab.bounding_box(css("#sky")).width
-  blues =
-    [0.468, 0.59, 0.9].map(across => tab.color_at(css("#sky"), across * width, 0.235 * width).b)
-  expect blues[0] > blues[2] + 8 and (blues[1] - blues[2]).abs() <= 2
+  // From the east, summit 1 is 3.5° left of the middle. Summit 2 is lower, so a plume at its height
+  // would be its own.
+  puzzle = puzzle_for(today, :first)
+  expect steams_at(tab, today, :first, -3.5)
+  expect plume_angle(tab, puzzle.island.summits[1], puzzle.answer, faintest: faint_plume) is none
 }

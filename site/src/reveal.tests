@@ -11,7 +11,7 @@ import ./testing/page_text { caption, heading, tally }
 import ./testing/steps {
   follow_link, guess, open_game, place_boat, resume, start_voyage, today, wait_for_frame,
 }
-import ./testing/view_pixels { has_pin, shows_view_from }
+import ./testing/view_pixels { faint_plume, has_pin, plume_angle, shows_view_from }
 
 with test_tabs
 
@@ -132,14 +132,16 @@ test "where the page says that summit 1 steams, the caption at the true spot has
 test "the plume rises from behind nearer ground, if the boat is steered there" {
   tab = follow_link(55)
   guess(tab, spot_at(0))
-  place_boat(tab, spot_at(130, range: 3300))
+  behind = spot_at(130, range: 3300)
+  place_boat(tab, behind)
   wait(2s)
   expect caption(tab)[1] == "Left to right: 2, 3 (1 is hidden)"
 
-  // Summit 1 is 51% of the way across. The steam is bluer than the dawn sky.
-  width = tab.bounding_box(css("#sky")).width
-  blues = [0.51, 0.9].map(across => tab.color_at(css("#sky"), across * width, 0.19 * width).b)
-  expect blues[0] > blues[1] + 8
+  // Summit 1 is 1.1° right of the middle. This looks well above the hill in front, where the plume
+  // has thinned.
+  summit = puzzle_for(55, :first).island.summits[0]
+  angle = plume_angle(tab, summit, behind, higher: 0.06, faintest: faint_plume)
+  expect angle?.is_near(1.1, 1.0) == true
 }
 
 test "a saved guess is revealed against the spot that it was scored by, even if that has moved" {

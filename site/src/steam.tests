@@ -162,7 +162,7 @@ test "where the sketch hides summit 1, no steam marks the peak in front, and the
 
   place_boat(tab, spot_at(170))
   wait(1s)
-  expect plume_angle(tab, 16, :third, spot_at(170)) is none
+  expect plume_angle(tab, puzzle_for(16, :third).island.summits[0], spot_at(170)) is none
 }
 
 // On both islands, summit 1's own hill covers its very top.

@@ -48,16 +48,29 @@ pub fn has_pin(tab: BrowserTab, summit: Summit, spot: Spot) -> Bool {
   false
 }
 
-// How many degrees right of the middle a plume is, just above the height of summit 1's top. Clouds
-// and fog change smoothly from side to side, so only a plume stands out from the mean of its sides.
-pub fn plume_angle(tab: BrowserTab, number: VoyageNumber, leg: Leg, spot: Spot) -> F64? {
-  (_, top) = view_pixel(tab, puzzle_for(number, leg).island.summits[0], spot)
+// A plume stands out from its sides by more than this, and no fog does.
+const plain_plume = 25
+
+// Once the fog has gone, there are only clouds to tell it from, so a fainter one can be made out.
+pub const faint_plume = 8
+
+// How many degrees right of the middle a plume is, just above the height of a summit's top, or that
+// many widths of the view `higher`. Clouds and fog change smoothly from side to side, so only a
+// plume stands out from the mean of its sides.
+pub fn plume_angle(
+  tab: BrowserTab,
+  summit: Summit,
+  spot: Spot,
+  higher: F64 = 0.0,
+  faintest: Int = plain_plume,
+) -> F64? {
+  (_, top) = view_pixel(tab, summit, spot)
   width = tab.bounding_box(css("#sky")).width
   angles = List.filled_by(97, i => F64(i - 48) / 2.0)
-  var found: F64? = none, strongest = 25
+  var found: F64? = none, strongest = faintest
 
   // Two puffs in three are as gray as the dawn sky, so this reads three puffs' heights.
-  for y in [0.003, 0.011, 0.019].map(above => top - above * width) {
+  for y in [0.003, 0.011, 0.019].map(above => top - (higher + above) * width) {
     sky = angles.map(angle => tab.color_at(css("#sky"), width * (0.5 + angle / 110.0), y))
     for i in 4..angles.size - 4 {
       (left, here, right) = (sky[i - 4], sky[i], sky[i + 4])
@@ -72,17 +85,22 @@ pub fn plume_angle(tab: BrowserTab, number: VoyageNumber, leg: Leg, spot: Spot) 
   found
 }
 
+// Whether the view from a puzzle's own spot has a plume at this angle.
 pub fn steams_at(tab: BrowserTab, number: VoyageNumber, leg: Leg, degrees: F64) -> Bool {
-  angle = plume_angle(tab, number, leg, puzzle_for(number, leg).answer) else return false
+  puzzle = puzzle_for(number, leg)
+  angle = plume_angle(tab, puzzle.island.summits[0], puzzle.answer) else return false
   angle.is_near(degrees, 1.0)
 }
 
+// Whether the view from a puzzle's own spot has no plume anywhere.
 pub fn is_cool(tab: BrowserTab, number: VoyageNumber, leg: Leg) -> Bool {
-  plume_angle(tab, number, leg, puzzle_for(number, leg).answer) is none
+  puzzle = puzzle_for(number, leg)
+  plume_angle(tab, puzzle.island.summits[0], puzzle.answer) is none
 }
 
 pub fn steams_from_summit_1(tab: BrowserTab, number: VoyageNumber, leg: Leg, spot: Spot) -> Bool {
-  angle = plume_angle(tab, number, leg, spot) else return false
-  (x, _) = view_pixel(tab, puzzle_for(number, leg).island.summits[0], spot)
+  summit = puzzle_for(number, leg).island.summits[0]
+  angle = plume_angle(tab, summit, spot) else return false
+  (x, _) = view_pixel(tab, summit, spot)
   angle.is_near((x / tab.bounding_box(css("#sky")).width - 0.5) * 110.0, 1.0)
 }
