@@ -1,9 +1,7 @@
 import test_tabs { css, role, wait }
-import ./rules/shapes { spot_at }
 import ./testing/page_text { caption, heading, listed_notes, verdicts }
 import ./testing/steps {
-  follow_link, look_at_38, make_notes, open_game, place_boat, press_keys, start_voyage,
-  wait_for_frame,
+  follow_link, look_at_38, open_game, press_keys, start_voyage, wait_for_frame,
 }
 
 with test_tabs
@@ -12,8 +10,7 @@ test "the README's example plays as it's shown" {
   set_time_limit(2m)
   tab = follow_link(42)
   tab.click("Take a look")
-  make_notes(tab, ["2 left of 1"])
-  place_boat(tab, spot_at(180))
+  press_keys(tab, "2 l 1 left")
   expect tab.is_visible("Your boat is in the south (180°), 3.0 km out.")
   tab.click("Drop anchor")
   expect heading(tab) == "Close by. 520 m off, for 85 points"
