@@ -29,12 +29,14 @@ task stir_the_air {
   await each_frame(F64.infinity(), elapsed => @seconds = elapsed / 1000.0)
 }
 
-// On a small screen, the view may have been scrolled away when a glimpse or a reveal begins.
+// On a small screen, the view may have been scrolled away when an island or a glimpse begins.
+// Nothing moves as the fog closes, since the player may be aiming at the chart. Scrolling a reveal
+// is left to reading.stet.
 task stay_in_sight {
   restart on game.stage, @is_glimpsing
 
-  // The player may be aiming at the chart as the fog closes, so nothing moves then.
-  if game.stage == :guessing and not @is_glimpsing { return }
+  is_beginning = @is_glimpsing or game.stage is :practice | :waiting
+  if not is_beginning { return }
   await next_draw()
   Window.scroll_into_view("lookout")
 }
